@@ -1,0 +1,55 @@
+fn read_back(text: Str) -> List<Text> { parse_rules(text).map(rule => rule.text()) }
+
+fn problem(text: Str) -> Text {
+  _ = parse_rules(text) catch e { return "{e.line}:{e.column}: {e.message}" }
+  "accepted"
+}
+
+test "each sign is anchored at the letter before it" {
+  expect read_back("&c < č <<< Č") == ["&c < č", "&č <<< Č"]
+  expect read_back("&d<dž<<đ=ð&z<ž") == ["&d < dž", "&dž << đ", "&đ = ð", "&z < ž"]
+  expect read_back("&[before 1] b < á <<< Á") == ["&[before 1]b < á", "&á <<< Á"]
+  expect read_back("&[before 3]a <<< A") == ["&[before 3]a <<< A"]
+}
+
+test "comments, line breaks and any kind of space are skipped" {
+  rules = parse_rules("# Sámi\r\n&c\u{a0}<\u{a0}č# small\r\n\r\n  <<< Č\n")
+  expect rules.map(rule => (rule.letter, rule.line)) == [("č", 2), ("Č", 4)]
+  expect parse_rules(" # nothing\n").is_empty()
+}
+
+test "punctuation is quoted or escaped" {
+  rules = parse_rules(`&' ' < '-' < '' < 'a''<#' < \& < \u010d < '\u0020x' < \U0001F600`)
+  expect rules.map(rule => rule.letter) == ["-", "'", "a'<#", "&", "č", " x", "😀"]
+}
+
+test "a letter is the same however its accent is encoded" {
+  expect parse_rules("&c < c\u{30c}") == parse_rules("&c < \u{10d}")
+}
+
+test "a mistake is reported with its place" {
+  expect problem("c < č") == "1:1: rules begin with &, as in &c < č"
+  expect problem("&c") == "1:3: expected <, <<, <<< or ="
+  expect problem("&c <<<< č") == "1:4: expected <, <<, <<< or ="
+  expect problem("&c < č\n&d <") == "2:5: expected a letter"
+  expect problem("&c < c h") == "1:8: expected <, <<, <<<, = or &"
+  expect problem("&a << æ/e") == "1:8: / is reserved: to use it in a letter, write '/'"
+  expect problem("&a < 'b\n'") == "1:6: this quote isn't closed: for an apostrophe, write ''"
+  expect problem("&[last]a < b") == "1:2: expected [before 1], [before 2] or [before 3]"
+  expect problem("&[before 1]b << á") == "1:18: the first sign after [before 1] has to be <"
+  expect problem("&a < b\u{200b}")
+    == `1:7: there's an invisible character here: remove it, or write \u200B`
+  expect problem("&a < " + each(`\t`, `\u12`, `\uD800`, `\UFFFFFFFF`, `\`))
+    == `1:6: expected an escape such as \u010D, \U0001F600 or \-`
+}
+
+test "any letter reads back as it was written" (text: Text) {
+  letter = unicode.nfc(text + each("a", " ", "'", "\\", "\u{301}", "\n", "\u{feff}", "\u{e0001}"))
+  rule = Rule { anchor: letter, level: :letter, letter }
+  expect parse_rules(rule.text()) == [rule]
+}
+
+test "any text is read or refused" (pieces: List<u8>) {
+  choices = ["&", "<", "=", "'", "\\", "u", "0", "č", " ", "\n", "#", "[before 1]", "&a<"]
+  _ = problem(pieces.map(piece => choices[Int(piece) % choices.size]).join(""))
+}
