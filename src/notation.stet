@@ -41,6 +41,18 @@ pub fn parse_rules(text: Str) -> List<Rule> {
   rules
 }
 
+// Reads one chain with no &, such as `a <<< A < b`. Returns its first letter and the rest's rules.
+pub fn parse_chain(text: Str) -> (Text, List<Rule>) {
+  lines = scan.LineIndex.new(text)
+  var input = scan.new(text, comments), rules = List<Rule>()
+  first = read_letter(edit input)
+  while skip_blanks(edit input) {
+    rules.push(read_rule(edit input, rules.last()?.letter else first, lines))
+  }
+
+  (first, rules)
+}
+
 fn missing_sign(is_first: Bool) -> Str {
   if is_first { "rules begin with &, as in &c < č" } else { "expected <, <<, <<<, = or &" }
 }
