@@ -71,3 +71,41 @@ pub fn Model.chain(self) -> Text {
 
   chain
 }
+
+// The characters that words are made of. No rule defines x or é.
+pub table Character | text: Str {
+  a                 | "a"
+  capital_a         | "A"
+  b                 | "b"
+  capital_b         | "B"
+  c                 | "c"
+  c_caron           | "č"
+  x                 | "x"
+  e_acute           | "é"
+}
+
+// Words are short, so that they often share their letters.
+pub type Spelling = List<Character> where 1 <= it.size <= 4
+
+pub fn spell(spellings: [Spelling]) -> List<Text> {
+  spellings.map(spelling => spelling.map(character => character.text).join(""))
+}
+
+// Returns all the word's first numbers, then all its second ones, and then all its third ones.
+pub fn Model.key(self, word: Str) -> (List<Int>, List<Int>, List<Int>) {
+  var rest = word, letters = List<List<Int>>()
+  while rest != "" {
+    matches = @numbers.entry_list().filter(entry => rest.starts_with(entry.key))
+    if matches.max_by(entry => entry.key.size) is some(longest) {
+      letters.push(longest.value)
+      rest = rest[longest.key.size..]
+    } else {
+      unknown = rest.next_char() else panic("there's more")
+      letters.push([1_000_000 + Int(unknown), 0, 0, 0])
+    }
+  }
+
+  (letters.map(n => n[0]), letters.map(n => n[1]), letters.map(n => n[2]))
+}
+
+pub fn Model.sorted(self, words: [Text]) -> List<Text> { words.sorted_by(word => @key(word)) }
