@@ -74,3 +74,15 @@ pub fn Collator.sort(self, spellings: [Str]) -> List<Word> {
   words.sort_with((a, b) => precedes(a.ranks, b.ranks))
   words
 }
+
+// Returns the characters of these words that aren't in the alphabet, in Unicode order.
+pub fn Collator.undefined_in(self, words: [Word]) -> List<Char> {
+  var codes = Set<u32>()
+  for word in words {
+    for rank in word.ranks {
+      if rank.letter > @letter_count { codes.add(rank.letter - @letter_count - 1) }
+    }
+  }
+
+  codes.keys().sorted().map(code => Char.of(code) else panic("the rank was made from a character"))
+}
