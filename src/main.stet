@@ -6,6 +6,7 @@ import system
 import ./alphabet { Alphabet, RuleError }
 import ./collator { Collator, Word }
 import ./notation
+import ./rule_report
 
 // Sorts words by alphabet order rules, such as: &c < č <<< Č
 data Options {
@@ -15,6 +16,7 @@ data Options {
 
 type Command =
   | sort(rules: cli.File, words: cli.FileOrDash?)  // sort a list that has a word on each line
+  | explain(rules: cli.File)  // put each rule in words, and show the alphabet that they give
 
 Options is cli.Cli { base as "--base FILE", command as "COMMAND" }
 
@@ -81,10 +83,16 @@ fn sort_list(base: Alphabet, rules: cli.File, list: cli.File?) -> Text {
   output
 }
 
+fn explain_file(base: Alphabet, file: cli.File) -> Text {
+  text = read_text(file)
+  in_file(file, () => rule_report.explain_rules(base, notation.parse_rules(text)))
+}
+
 fn run(options: Options) -> Text {
   base = read_base(options.base)
   match options.command {
     :sort(rules, words) => sort_list(base, rules, words?.file())
+    :explain(rules) => explain_file(base, rules)
   }
 }
 

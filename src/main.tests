@@ -56,6 +56,21 @@ test "sort prints what the model does" (steps: List<Step>, spellings: List<Spell
   })
 }
 
+test "explain puts a file's rules in words" with scenarios {
+  with_tool(() => {
+    expect run_command("explain --base small now") == prints("""
+      line 1  &c < č    č goes after c, as its own letter
+      line 1  &č <<< Č  Č goes after č, differing only in case
+      line 2  &a < á    á goes after a, as its own letter
+      line 2  &á <<< Á  Á goes after á, differing only in case
+
+      The resulting alphabet:
+        a <<< A < á <<< Á < b <<< B < c < č <<< Č
+
+      """)
+  })
+}
+
 test "a mistake in a file is reported with its place" with scenarios {
   with_tool(() => {
     write_file("syntax", "\u{feff}&c < č\n&č <")
