@@ -7,6 +7,7 @@ import ./alphabet { Alphabet, RuleError }
 import ./collator { Collator, Word }
 import ./notation
 import ./rule_report
+import ./word_report
 
 // Sorts words by alphabet order rules, such as: &c < č <<< Č
 data Options {
@@ -17,6 +18,7 @@ data Options {
 type Command =
   | sort(rules: cli.File, words: cli.FileOrDash?)  // sort a list that has a word on each line
   | explain(rules: cli.File)  // put each rule in words, and show the alphabet that they give
+  | why(rules: cli.File, word: Text, other: Text)  // say why one word comes before the other
 
 Options is cli.Cli { base as "--base FILE", command as "COMMAND" }
 
@@ -93,6 +95,7 @@ fn run(options: Options) -> Text {
   match options.command {
     :sort(rules, words) => sort_list(base, rules, words?.file())
     :explain(rules) => explain_file(base, rules)
+    :why(rules, word, other) => word_report.explain_order(apply_file(base, rules), word, other)
   }
 }
 

@@ -71,6 +71,23 @@ test "explain puts a file's rules in words" with scenarios {
   })
 }
 
+test "why explains a pair, whichever is given first" with scenarios {
+  with_tool(() => {
+    expect run_command("why now {each("čáhci cuoppu", "cuoppu čáhci")}") == prints("""
+      cuoppu comes before čáhci.
+
+        cuoppu:  c  u  o  p  p  u
+        čáhci:   č  á  h  c  i
+                 ^
+
+      Letter 1 decides: c < č, the first letter difference.
+        c is from the base alphabet
+        č was placed by line 1: &c < č
+
+      """)
+  })
+}
+
 test "a mistake in a file is reported with its place" with scenarios {
   with_tool(() => {
     write_file("syntax", "\u{feff}&c < č\n&č <")

@@ -1,0 +1,92 @@
+// Explains why one word comes before another.
+import printf
+import unicode
+import ./alphabet { Alphabet }
+import ./collator { Collator }
+import ./notation { written }
+import ./ranks { Difference, Rank, deciding_difference, precedes }
+
+// A word as the collator reads it.
+data Reading { spelling: Text, letters: List<Text>, ranks: List<Rank> }
+
+fn Reading.new(collator: Collator, spelling: Str) -> Reading {
+  text = unicode.nfc(spelling)
+  letters = collator.split(text).map(letter => copy letter)
+  Reading { spelling, letters, ranks: collator.word_ranks(spelling) }
+}
+
+fn Reading.written_at(self, at: Size) -> Text {
+  if @letters.get(at) is some(letter) { written(letter) } else { "(end)" }
+}
+
+// Writes a difference in the notation of rules, as in `c < č`.
+fn contrast(first: Reading, second: Reading, difference: Difference) -> Text {
+  "{first.written_at(difference.at)} {difference.level.sign} {second.written_at(difference.at)}"
+}
+
+pub fn explain_order(alphabet: Alphabet, one: Str, other: Str) -> Text {
+  collator = Collator(alphabet)
+  var first = Reading(collator, one), second = Reading(collator, other)
+  if precedes(second.ranks, first.ranks) { swap(edit first, edit second) }
+  names = (printable(first.spelling), printable(second.spelling))
+  difference = deciding_difference(first.ranks, second.ranks)
+    else return "{names.0} and {names.1} tie, so they stay in the order that the list has them.\n\n"
+      + letter_table(first, second, none)
+
+  "{names.0} comes before {names.1}.\n\n{letter_table(first, second, difference.at)}\n"
+    + decision(first, second, difference)
+    + outranked(first, second, difference.at)
+    + origin(alphabet, first.letters.get(difference.at))
+    + origin(alphabet, second.letters.get(difference.at))
+}
+
+fn printable(spelling: Str) -> Text { printf.replace_control_chars(spelling) }
+
+// Shows each word's letters in columns, with a mark under the ones that decide.
+fn letter_table(first: Reading, second: Reading, marked: Size?) -> Text {
+  var rows = [first, second].map(word => ["", "{word.spelling}:"] + word.letters.map(written))
+  if marked is some(at) { rows.push(List.filled(2 + at, "") + ["^"]) }
+  unicode.format_table(rows, [])
+}
+
+fn decision(first: Reading, second: Reading, difference: Difference) -> Text {
+  place = "Letter {difference.at + 1} decides: {contrast(first, second, difference)}"
+  if difference.at == first.letters.size {
+    return "{place}, since a word comes before a longer one that starts with its letters.\n"
+  }
+
+  match difference.level {
+    :letter => "{place}, the first letter difference.\n"
+    :accent => "{place}, the first accent difference. The letters are the same.\n"
+    :case => "{place}, the first case difference. The letters and accents are the same.\n"
+    :same => panic("letters that sort the same decide nothing")
+  }
+}
+
+// Lists the weaker differences that a reader meets before the one that decides.
+fn outranked(first: Reading, second: Reading, decided_at: Size) -> Text {
+  var text = ""
+  for at in 0..decided_at {
+    (a, b) = (first.ranks[at..=at], second.ranks[at..=at])
+    Difference { level, .. } = deciding_difference(a, b) else continue
+    difference = Difference { level, at }
+    pair = if precedes(a, b) {
+      contrast(first, second, difference)
+    } else {
+      contrast(second, first, difference)
+    }
+
+    text.add("That outranks the {level.name} difference at letter {at + 1} ({pair}).\n")
+  }
+
+  text
+}
+
+fn origin(alphabet: Alphabet, letter: Str?) -> Text {
+  known = letter else return ""
+  name = written(known)
+  at = alphabet.find(known)
+    else return "  {name} isn't in the alphabet, so it comes after it, in Unicode order\n"
+  rule = alphabet.entries[at].placed_by else return "  {name} is from the base alphabet\n"
+  "  {name} was placed by line {rule.line}: {rule.text()}\n"
+}
