@@ -5,6 +5,7 @@ import scan
 import system
 import ./alphabet { Alphabet, RuleError }
 import ./collator { Collator, Word }
+import ./consolidation
 import ./notation
 import ./rule_report
 import ./word_report
@@ -19,6 +20,9 @@ type Command =
   | sort(rules: cli.File, words: cli.FileOrDash?)  // sort a list that has a word on each line
   | explain(rules: cli.File)  // put each rule in words, and show the alphabet that they give
   | why(rules: cli.File, word: Text, other: Text)  // say why one word comes before the other
+  | consolidate(rules: RuleFiles)  // apply these files in order, and write them as one set of rules
+
+type RuleFiles = List<cli.File> where it.size > 0
 
 Options is cli.Cli { base as "--base FILE", command as "COMMAND" }
 
@@ -90,12 +94,19 @@ fn explain_file(base: Alphabet, file: cli.File) -> Text {
   in_file(file, () => rule_report.explain_rules(base, notation.parse_rules(text)))
 }
 
+fn consolidate_files(base: Alphabet, files: [cli.File]) -> Text {
+  var alphabet = copy base
+  for file in files { alphabet = apply_file(alphabet, file) }
+  consolidation.consolidate(base, alphabet)
+}
+
 fn run(options: Options) -> Text {
   base = read_base(options.base)
   match options.command {
     :sort(rules, words) => sort_list(base, rules, words?.file())
     :explain(rules) => explain_file(base, rules)
     :why(rules, word, other) => word_report.explain_order(apply_file(base, rules), word, other)
+    :consolidate(files) => consolidate_files(base, files)
   }
 }
 

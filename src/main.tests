@@ -88,6 +88,15 @@ test "why explains a pair, whichever is given first" with scenarios {
   })
 }
 
+test "consolidate applies its files in order" with scenarios {
+  with_tool(() => {
+    write_file("change", "&a << á <<< Á\n&č < ʒ")
+    expect run_command("consolidate now change") == prints("&a << á <<< Á\n&c < č <<< Č < ʒ\n")
+    expect run_command("consolidate change now")
+      == refuses(1, "change:2: č isn't in the alphabet yet, so it can't follow &")
+  })
+}
+
 test "a mistake in a file is reported with its place" with scenarios {
   with_tool(() => {
     write_file("syntax", "\u{feff}&c < č\n&č <")

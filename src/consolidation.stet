@@ -1,0 +1,87 @@
+// Works back from an alphabet to rules that give it, with no letter placed twice.
+import ./alphabet { Alphabet, Entry, group_start }
+import ./increasing { longest_increasing }
+import ./notation { Level, Rule, written }
+
+// Returns rules that turn the base into the target, which has all of the base's letters.
+pub fn consolidate(base: Alphabet, target: Alphabet) -> Text {
+  text = changes(base, target)
+  if not gives(base, text, target) { panic("the consolidated rules give another order") }
+  text
+}
+
+fn gives(base: Alphabet, text: Str, target: Alphabet) -> Bool {
+  rebuilt = base.with_rules(notation.parse_rules(text)) catch _ { return false }
+  rebuilt.text() == target.text()
+}
+
+// Writes a chain for each run of the target's letters that aren't already in place in the source.
+pub fn changes(source: Alphabet, target: Alphabet) -> Text {
+  entries = target.entries
+  var text = "", start = 0
+  for end in letters_in_place(source, target) + [entries.size] {
+    if start < end {
+      text.add(first_rule(source, entries, start, end).text())
+      for entry in entries[start + 1..end] {
+        text.add(" {entry.level.sign} {written(entry.letter)}")
+      }
+
+      text.push('\n')
+    }
+
+    start = end + 1
+  }
+
+  text
+}
+
+// Returns the rule that begins the run `entries[start..end]`.
+fn first_rule(source: Alphabet, entries: [Entry], start: Int, end: Int) -> Rule {
+  Entry { letter, level, .. } = entries[start]
+  if start > 0 {
+    // This writes `&c < č`, as people do, where `&C < č` would have the same effect.
+    return Rule { anchor: entries[group_start(entries, start - 1, level)].letter, level, letter }
+  }
+
+  // If the run is the whole alphabet, it places every letter, so any other one can anchor it.
+  anchor = entries.get(end) else source.entries[0]
+  Rule { anchor: anchor.letter, side: :before, level, letter }
+}
+
+// A letter that both alphabets have.
+data Shared { in_source: Int, in_target: Int }
+
+// Returns the positions in the target of the letters that need no rule.
+fn letters_in_place(source: Alphabet, target: Alphabet) -> List<Int> {
+  var common = List<Shared>()
+  for in_target, entry in target.entries {
+    if source.find(entry.letter) is some(in_source) { common.push(Shared { in_source, in_target }) }
+  }
+
+  var kept = List<Shared>()
+  for at in longest_increasing(common.map(letter => letter.in_source)) {
+    letter = common[at]
+    if can_stay(source, target, kept.last(), letter) { kept.push(letter) }
+  }
+
+  kept.map(letter => letter.in_target)
+}
+
+// A rule can't change how a letter that it doesn't name differs from the one before it. So a letter
+// can stay only if that difference is also its difference from the last letter that stayed, in both
+// alphabets.
+fn can_stay(source: Alphabet, target: Alphabet, last_kept: Shared?, letter: Shared) -> Bool {
+  level = target.entries[letter.in_target].level
+  last = last_kept else return level == :letter
+  level == strongest(source.entries[last.in_source + 1..=letter.in_source])
+    and level == strongest(target.entries[last.in_target + 1..=letter.in_target])
+}
+
+fn strongest(entries: [Entry]) -> Level {
+  var level = Level.same
+  for entry in entries {
+    if entry.level.outranks(level) { level = entry.level }
+  }
+
+  level
+}

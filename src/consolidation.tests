@@ -1,0 +1,54 @@
+import ./model { Letter, Model, Sign, Step, small_base }
+
+fn applied(base: Alphabet, rules: Str) -> Alphabet { base.with_rules(notation.parse_rules(rules)) }
+
+fn from_latin(rules: Str) -> Text {
+  consolidate(Alphabet.latin(), applied(Alphabet.latin(), rules))
+}
+
+test "scattered rules are joined, in the alphabet's order" {
+  expect from_latin("&z < ž &c < č &z < ø &č <<< Č &ž <<< Ž") == "&c < č <<< Č\n&z < ø < ž <<< Ž\n"
+}
+
+test "rules that are overridden or change nothing are left out" {
+  expect from_latin("&z < á <<< Á &a << á <<< Á &a < b <<< B") == "&a << á <<< Á\n"
+  expect from_latin("&z < b &a < b <<< B") == ""
+}
+
+test "a letter stays put when its anchor moves away" {
+  expect from_latin("&c < č &z < c <<< C") == "&b < č\n&z < c <<< C\n"
+}
+
+test "a letter can come first, and punctuation is escaped" {
+  expect from_latin("&[before 1]' ' < '&' << '#'") == "&[before 1]' ' < \\& << \\#\n"
+  base = Alphabet.parse("a")
+  expect consolidate(base, applied(base, "&a < x << a")) == "&[before 1]a < x << a\n"
+}
+
+fn expect_same_order(steps: [Step]) {
+  expected = Model(steps)
+  base = Alphabet.parse(small_base)
+  text = consolidate(base, applied(base, expected.rules))
+  expect applied(base, text).text() == expected.chain()
+  expect consolidate(base, applied(base, text)) == text
+  letters = notation.parse_rules(text).map(rule => rule.letter)
+  expect Set.of(letters).size == letters.size
+}
+
+test "consolidated rules give the model's alphabet" (steps: List<Step>) { expect_same_order(steps) }
+
+test "so they do for every two rules on four letters" {
+  letters = [Letter.a, Letter.capital_a, Letter.b, Letter.c_caron]
+  var steps = List<Step>()
+  for anchor in letters {
+    for letter in letters.filter(other => other != anchor) {
+      for sign in Sign.all {
+        for is_before in [false, true] { steps.push(Step { anchor, is_before, sign, letter }) }
+      }
+    }
+  }
+
+  for first in steps {
+    for second in steps { expect_same_order([first, second]) }
+  }
+}
