@@ -66,6 +66,8 @@ pub fn Collator.word_ranks(self, spelling: Str) -> List<Rank> {
 
 // Words that tie stay in the order that they had.
 pub fn Collator.sort(self, spellings: [Str]) -> List<Word> {
+  from spellings
+
   var words = List<Word>()
   for position, spelling in spellings {
     words.push(Word { spelling, position, ranks: @word_ranks(spelling) })

@@ -85,3 +85,9 @@ fn strongest(entries: [Entry]) -> Level {
 
   level
 }
+
+// Returns the letters that `changes` places, and those that only the source has.
+pub fn changed_letters(source: Alphabet, target: Alphabet) -> Set<Text> {
+  in_place = Set.of(letters_in_place(source, target).map(at => target.entries[at].letter))
+  Set.of((source.entries + target.entries).map(entry => entry.letter)).difference(in_place)
+}

@@ -1,0 +1,70 @@
+// Finds the words that move between two orders. One word's move shifts all those that it passes, so
+// the words with a changed letter are said to move, and the others to stay.
+import unicode
+import ./alphabet { Alphabet }
+import ./collator { Collator }
+import ./consolidation { changed_letters }
+import ./increasing { longest_increasing }
+
+// A word that moves names a word that stays, and that used to be on its other side.
+pub type Change = stays | now_after(Str) | now_before(Str)
+
+// `old_place` is the word's place in the old order, counted from 0.
+pub data Placed { spelling: Str, old_place: Int, change: Change }
+
+// Returns every word, in the new order.
+pub fn compare(old_alphabet: Alphabet, new_alphabet: Alphabet, spellings: [Str]) -> List<Placed> {
+  collators = [Collator(old_alphabet), Collator(new_alphabet)]
+  var old_places = List.filled(spellings.size, 0)
+  for place, word in collators[0].sort(spellings) { old_places[word.position] = place }
+  var words = collators[1].sort(spellings).map(word => Placed {
+    spelling: word.spelling,
+    old_place: old_places[word.position],
+    change: :stays,
+  })
+
+  changed = changed_letters(old_alphabet, new_alphabet)
+  is_affected = words.map(word => has_any_letter(collators, word.spelling, changed))
+  mark_moves(edit words, staying(words.map(word => word.old_place), is_affected))
+  words
+}
+
+fn has_any_letter(collators: [Collator], spelling: Str, letters: Set<Text>) -> Bool {
+  text = unicode.nfc(spelling)
+  collators.any(collator => collator.split(text).any(letter => letters.has(letter)))
+}
+
+// Returns the new places of the words that stay. Those are the words with no changed letter, which
+// can't pass each other, and as many others as are still in order with them and with each other.
+fn staying(old_places: [Int], is_affected: [Bool]) -> List<Int> {
+  var candidates = List<Int>(), start = 0
+  for end in 0..=old_places.size {
+    if end < old_places.size and is_affected[end] { continue }
+    low = if start == 0 { -1 } else { old_places[start - 1] }
+    high = if end == old_places.size { old_places.size } else { old_places[end] }
+    for place in start..end {
+      if low < old_places[place] < high { candidates.push(place) }
+    }
+
+    if end < old_places.size { candidates.push(end) }
+    start = end + 1
+  }
+
+  longest_increasing(candidates.map(place => old_places[place])).map(at => candidates[at])
+}
+
+// A word that doesn't stay has passed one of the two nearest words that do.
+fn mark_moves(edit words: List<Placed>, staying_places: [Int]) {
+  var start = 0
+  for end in staying_places + [words.size] {
+    for place in start..end {
+      words[place].change = if start > 0 and words[start - 1].old_place > words[place].old_place {
+        :now_after(words[start - 1].spelling)
+      } else {
+        :now_before(words[end].spelling)
+      }
+    }
+
+    start = end + 1
+  }
+}

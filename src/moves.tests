@@ -1,0 +1,56 @@
+import ./model { Model, Spelling, Step, small_base, spell }
+import ./notation
+
+fn applied(base: Alphabet, rules: Str) -> Alphabet { base.with_rules(notation.parse_rules(rules)) }
+
+fn moves(old_rules: Str, new_rules: Str, words: Str) -> List<Text> {
+  latin = Alphabet.latin()
+  compare(applied(latin, old_rules), applied(latin, new_rules), words.split(' ').list())
+    .filter_map(word => match word.change {
+      :stays => none
+      :now_after(other) => some("{word.spelling} after {other}")
+      :now_before(other) => some("{word.spelling} before {other}")
+    })
+}
+
+test "the words with the changed letter move, even when they're the most" {
+  expect moves("", "&n < nj", "nja nje nji nu") == ["nja after nu", "nje after nu", "nji after nu"]
+  expect moves("&n < nj", "", "nja nje nu") == ["nja before nu", "nje before nu"]
+}
+
+test "a word with a changed letter stays if it passes nothing" {
+  expect moves("&a < á", "&a << á", "ab áz b bá").is_empty()
+  expect moves("&c < č", "&z < č", "").is_empty()
+}
+
+test "words that come to tie take the list's order" {
+  expect moves("", "&v = w", "wa va") == ["wa before va"]
+}
+
+test "no move is missed or made up" (
+  shared_steps: List<Step>,
+  old_steps: List<Step>,
+  new_steps: List<Step>,
+  spellings: List<Spelling>,
+) {
+  (earlier, later) = (Model(shared_steps + old_steps), Model(shared_steps + new_steps))
+  words = spell(spellings)
+  base = Alphabet.parse(small_base)
+  placed =
+    compare(applied(base, earlier.rules), applied(base, later.rules), words.map(word => word[..]))
+  (old_order, new_order) = (earlier.sorted(words), later.sorted(words))
+
+  expect placed.map(word => copy word.spelling) == new_order
+  expect placed.sorted_by(word => word.old_place).map(word => copy word.spelling) == old_order
+  expect placed.map(word => word.old_place).sorted() == List.filled_by(words.size, at => at)
+  expect placed.filter(word => word.change is :stays).map(word => word.old_place).is_sorted()
+  for place, word in placed {
+    match word.change {
+      :stays => {}
+      :now_after(other) =>
+        expect placed[..place].any(it => it.spelling == other and it.old_place > word.old_place)
+      :now_before(other) =>
+        expect placed[place..].any(it => it.spelling == other and it.old_place < word.old_place)
+    }
+  }
+}
