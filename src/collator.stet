@@ -78,13 +78,14 @@ pub fn Collator.sort(self, spellings: [Str]) -> List<Word> {
 }
 
 // Returns the characters of these words that aren't in the alphabet, in Unicode order.
-pub fn Collator.undefined_in(self, words: [Word]) -> List<Char> {
-  var codes = Set<u32>()
-  for word in words {
-    for rank in word.ranks {
-      if rank.letter > @letter_count { codes.add(rank.letter - @letter_count - 1) }
+pub fn Collator.undefined_in(self, spellings: [Str]) -> List<Text> {
+  var undefined = Set<Text>()
+  for spelling in spellings {
+    text = unicode.nfc(spelling)
+    for letter in @split(text) {
+      if not @defines(letter) { undefined.add(letter) }
     }
   }
 
-  codes.keys().sorted().map(code => Char.of(code) else panic("the rank was made from a character"))
+  undefined.keys().sorted()
 }

@@ -4,8 +4,9 @@ import io
 import scan
 import system
 import ./alphabet { Alphabet, RuleError }
-import ./collator { Collator, Word }
+import ./collator { Collator }
 import ./consolidation
+import ./move_report
 import ./notation
 import ./rule_report
 import ./word_report
@@ -17,10 +18,20 @@ data Options {
 }
 
 type Command =
-  | sort(rules: cli.File, words: cli.FileOrDash?)  // sort a list that has a word on each line
-  | explain(rules: cli.File)  // put each rule in words, and show the alphabet that they give
-  | why(rules: cli.File, word: Text, other: Text)  // say why one word comes before the other
-  | consolidate(rules: RuleFiles)  // apply these files in order, and write them as one set of rules
+  // sort a list that has a word on each line
+  | sort(rules: cli.File, words: cli.FileOrDash?)
+  // put each rule in words, and show the alphabet that they give
+  | explain(rules: cli.File)
+  // say why one word comes before the other
+  | why(rules: cli.File, word: Text, other: Text)
+  // show which words move between two sets of rules
+  | compare(old_rules: cli.File, new_rules: cli.File, words: cli.FileOrDash?, Comparison)
+  // apply these files in order, and write them as one set of rules
+  | consolidate(rules: RuleFiles)
+
+data Comparison {
+  all: Bool,  // also list the words that only shift to make room
+}
 
 type RuleFiles = List<cli.File> where it.size > 0
 
@@ -65,11 +76,10 @@ fn word_lines(text: Str) -> List<Str> { text.lines().filter(line => not line.is_
 
 const max_listed_characters = 20
 
-fn warn_of_undefined(rules: cli.File, collator: Collator, words: [Word]) {
-  undefined = collator.undefined_in(words)
+fn warn_of_undefined(rules: cli.File, collator: Collator, spellings: [Str]) {
+  undefined = collator.undefined_in(spellings)
   if undefined.is_empty() { return }
-  var listed =
-    undefined.first_items(max_listed_characters).map(c => notation.written("{c}")).join(" ")
+  var listed = undefined.first_items(max_listed_characters).map(notation.written).join(" ")
   if undefined.size > max_listed_characters {
     listed.add(" and {undefined.size - max_listed_characters} more")
   }
@@ -82,16 +92,32 @@ fn warn_of_undefined(rules: cli.File, collator: Collator, words: [Word]) {
 fn sort_list(base: Alphabet, rules: cli.File, list: cli.File?) -> Text {
   collator = Collator(apply_file(base, rules))
   text = read_text(list)
-  words = collator.sort(word_lines(text))
-  warn_of_undefined(rules, collator, words)
+  spellings = word_lines(text)
+  warn_of_undefined(rules, collator, spellings)
   var output = ""
-  for word in words { output.add("{word.spelling}\n") }
+  for word in collator.sort(spellings) { output.add("{word.spelling}\n") }
   output
 }
 
 fn explain_file(base: Alphabet, file: cli.File) -> Text {
   text = read_text(file)
   in_file(file, () => rule_report.explain_rules(base, notation.parse_rules(text)))
+}
+
+fn compare_files(
+  base: Alphabet,
+  old_rules: cli.File,
+  new_rules: cli.File,
+  list: cli.File?,
+  lists_shifts: Bool,
+) -> Text {
+  old_alphabet = apply_file(base, old_rules)
+  new_alphabet = apply_file(base, new_rules)
+  text = read_text(list)
+  spellings = word_lines(text)
+  warn_of_undefined(old_rules, Collator(old_alphabet), spellings)
+  warn_of_undefined(new_rules, Collator(new_alphabet), spellings)
+  move_report.describe_moves(old_alphabet, new_alphabet, spellings, lists_shifts)
 }
 
 fn consolidate_files(base: Alphabet, files: [cli.File]) -> Text {
@@ -106,6 +132,8 @@ fn run(options: Options) -> Text {
     :sort(rules, words) => sort_list(base, rules, words?.file())
     :explain(rules) => explain_file(base, rules)
     :why(rules, word, other) => word_report.explain_order(apply_file(base, rules), word, other)
+    :compare(old_rules, new_rules, words, comparison) =>
+      compare_files(base, old_rules, new_rules, words?.file(), comparison.all)
     :consolidate(files) => consolidate_files(base, files)
   }
 }

@@ -88,6 +88,58 @@ test "why explains a pair, whichever is given first" with scenarios {
   })
 }
 
+test "compare shows the rules that differ, and the words that move" with scenarios {
+  with_tool(() => {
+    write_file("new", "&z < č <<< Č\n&a < á <<< Á")
+    heading = """
+      Letters that the new rules place differently:
+        &z < č <<< Č
+
+      2 of 4 words move, and 1 more only shifts to make room.
+
+      word   old  new  now          because  was
+
+      """
+    moved = """
+      čáhci    2    3  after dálvi  d < č    č < d
+      Čáhci    3    4  after dálvi  d < Č    Č < d
+
+      """
+    expect run_command("compare now new words") == prints(heading + moved)
+    expect run_command("compare --all now new words")
+      == prints(heading + "dálvi    4    2  shifts\n" + moved)
+  })
+}
+
+test "compare says when nothing moves" with scenarios {
+  with_tool(() => {
+    write_file("same", "&a < á <<< Á &C < č <<< Č")
+    expect run_command("compare now same words")
+      == prints("Both sets of rules give the same alphabet.\n\n0 of 4 words move.\n")
+  })
+}
+
+test "compare names dropped letters and ties, and warns for each proposal" with scenarios {
+  with_tool(() => {
+    write_file("new", "&a < á <<< Á &v = w")
+    expect run_command("compare now new", input: "wa\nva\nč") == CommandResult {
+      stdout: """
+        Letters that the new rules place differently:
+          &v = w
+        Letters that only the old rules have: č Č
+
+        2 of 3 words move.
+
+        word  old  new  now        because  was
+        wa      3    1  before va  a tie    v < w
+        č       1    3  after va   v < č    č < v
+
+        """,
+      stderr: "alphabet: warning: not in the alphabet of new, so put after all its letters: č\n",
+    }
+  })
+}
+
 test "consolidate applies its files in order" with scenarios {
   with_tool(() => {
     write_file("change", "&a << á <<< Á\n&č < ʒ")

@@ -24,6 +24,13 @@ fn contrast(first: Reading, second: Reading, difference: Difference) -> Text {
   "{first.written_at(difference.at)} {difference.level.sign} {second.written_at(difference.at)}"
 }
 
+// Says in a few signs why `earlier` comes before `later`.
+pub fn short_reason(collator: Collator, earlier: Str, later: Str) -> Text {
+  (first, second) = (Reading(collator, earlier), Reading(collator, later))
+  difference = deciding_difference(first.ranks, second.ranks) else return "a tie"
+  contrast(first, second, difference)
+}
+
 pub fn explain_order(alphabet: Alphabet, one: Str, other: Str) -> Text {
   collator = Collator(alphabet)
   var first = Reading(collator, one), second = Reading(collator, other)

@@ -1,0 +1,75 @@
+// Shows what changes between two proposals, in the alphabet and in a list of words.
+import unicode
+import ./alphabet { Alphabet }
+import ./collator { Collator }
+import ./consolidation
+import ./moves { Placed }
+import ./notation { written }
+import ./word_report { short_reason }
+
+pub fn describe_moves(
+  old_alphabet: Alphabet,
+  new_alphabet: Alphabet,
+  spellings: [Str],
+  lists_shifts: Bool,
+) -> Text {
+  words = moves.compare(old_alphabet, new_alphabet, spellings)
+  (old_collator, new_collator) = (Collator(old_alphabet), Collator(new_alphabet))
+  var rows: List<List<Text>> = [["word", "old", "new", "now", "because", "was"]]
+  var moved = 0, shifted = 0
+  for place, word in words {
+    if word.change is not :stays {
+      moved += 1
+    } else if word.old_place != place {
+      shifted += 1
+      if not lists_shifts { continue }
+    } else {
+      continue
+    }
+
+    cells: List<Text> = [word.spelling, "{word.old_place + 1}", "{place + 1}"]
+    rows.push(cells + change_cells(old_collator, new_collator, word))
+  }
+
+  listing = if moved == 0 { "" } else { "\n" + unicode.format_table(rows, [:left, :right, :right]) }
+  "{alphabet_changes(old_alphabet, new_alphabet)}\n{summary(moved, shifted, words.size)}\n{listing}"
+}
+
+fn change_cells(old_collator: Collator, new_collator: Collator, word: Placed) -> List<Text> {
+  (passing, now_first, now_second) = match word.change {
+    :stays => return ["shifts"]
+    :now_after(other) => ("after {other}", other, word.spelling)
+    :now_before(other) => ("before {other}", word.spelling, other)
+  }
+
+  [
+    passing,
+    short_reason(new_collator, now_first, now_second),
+    short_reason(old_collator, now_second, now_first),
+  ]
+}
+
+fn summary(moved: Int, shifted: Int, total: Int) -> Text {
+  moving =
+    "{moved} of {total.with_noun("word", "words")} {if moved == 1 { "moves" } else { "move" }}"
+  if shifted == 0 { return "{moving}." }
+  "{moving}, and {shifted} more only {if shifted == 1 { "shifts" } else { "shift" }} to make room."
+}
+
+fn alphabet_changes(old_alphabet: Alphabet, new_alphabet: Alphabet) -> Text {
+  rules = consolidation.changes(old_alphabet, new_alphabet)
+  dropped = old_alphabet.entries.filter(entry => new_alphabet.find(entry.letter) is none)
+  if rules.is_empty() and dropped.is_empty() {
+    return "Both sets of rules give the same alphabet.\n"
+  }
+
+  var text = ""
+  if not rules.is_empty() { text.add("Letters that the new rules place differently:\n") }
+  for line in rules.lines() { text.add("  {line}\n") }
+  if not dropped.is_empty() {
+    letters = dropped.map(entry => written(entry.letter)).join(" ")
+    text.add("Letters that only the old rules have: {letters}\n")
+  }
+
+  text
+}
