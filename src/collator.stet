@@ -5,7 +5,7 @@ import ./ranks { Rank, precedes }
 
 pub type Collator {
   ranks: Map<Text, Rank>,
-  longest: Size,      // the size of the longest letter, in bytes
+  sizes: List<Size>,  // the sizes in bytes that letters have, from the shortest to the longest
   letter_count: u32,  // how many ranks the letters use, not counting accents and cases
 }
 
@@ -13,7 +13,7 @@ pub type Collator {
 pub data Word { spelling: Str, position: Int, ranks: List<Rank> }
 
 pub fn Collator.new(alphabet: Alphabet) -> Collator {
-  var ranks = Map<Text, Rank>(), longest = 0, rank = Rank { letter: 0 }
+  var ranks = Map<Text, Rank>(), rank = Rank { letter: 0 }
   for entry in alphabet.entries {
     rank = match entry.level {
       :letter => Rank { letter: rank.letter + 1 }
@@ -23,17 +23,22 @@ pub fn Collator.new(alphabet: Alphabet) -> Collator {
     }
 
     ranks[entry.letter] = rank
-    longest = max(longest, entry.letter.size)
   }
 
-  Collator { ranks, longest, letter_count: rank.letter }
+  Collator { ranks, sizes: distinct_sizes(ranks.keys()), letter_count: rank.letter }
+}
+
+fn distinct_sizes(letters: [Text]) -> List<Size> {
+  var sizes = List<Size>()
+  for letter in letters { sizes.push_unique(letter.size) }
+  sizes.sorted()
 }
 
 pub fn Collator.defines(self, letter: Str) -> Bool { @ranks.has(letter) }
 
 // Returns the size of the longest defined letter that the text starts with.
 fn Collator.longest_match(self, text: Str) -> Size? {
-  for size in reverse 1..min(@longest, text.size) + 1 {
+  for size in reverse @sizes {
     if text.slice(0, size) is some(start) and @defines(start) { return size }
   }
 

@@ -50,10 +50,13 @@ fn change_cells(old_collator: Collator, new_collator: Collator, word: Placed) ->
 }
 
 fn summary(moved: Int, shifted: Int, total: Int) -> Text {
-  moving =
-    "{moved} of {total.with_noun("word", "words")} {if moved == 1 { "moves" } else { "move" }}"
+  moving = "{moved.with_commas()} of {total.with_noun("word", "words")} {verb("move", moved)}"
   if shifted == 0 { return "{moving}." }
-  "{moving}, and {shifted} more only {if shifted == 1 { "shifts" } else { "shift" }} to make room."
+  "{moving}, and {shifted.with_commas()} more only {verb("shift", shifted)} to make room."
+}
+
+fn verb(plural: Str, count: Int) -> Text {
+  if count == 1 { "{plural}s" } else { plural }
 }
 
 fn alphabet_changes(old_alphabet: Alphabet, new_alphabet: Alphabet) -> Text {
