@@ -1,18 +1,22 @@
 // Splits words into an alphabet's letters, and sorts them.
 import unicode
 import ./alphabet { Alphabet }
-import ./ranks { Rank, precedes }
+import ./ranks { Rank, comes_before, order_is_consistent, precedes }
 
 pub type Collator {
   ranks: Map<Text, Rank>,
   sizes: List<Size>,  // the sizes in bytes that letters have, from the shortest to the longest
   letter_count: u32,  // how many ranks the letters use, not counting accents and cases
 }
+  claim every letter, _ in @ranks { @sizes.has(letter.size) }
+  claim @sizes.is_sorted()
 
 // `position` is the word's place in the list that it came from, counted from 0.
 pub data Word { spelling: Str, position: Int, ranks: List<Rank> }
 
 pub fn Collator.new(alphabet: Alphabet) -> Collator {
+  claim every entry in alphabet.entries { result.defines(entry.letter) }
+
   var ranks = Map<Text, Rank>(), rank = Rank { letter: 0 }
   for entry in alphabet.entries {
     rank = match entry.level {
@@ -29,6 +33,8 @@ pub fn Collator.new(alphabet: Alphabet) -> Collator {
 }
 
 fn distinct_sizes(letters: [Text]) -> List<Size> {
+  claim result.is_sorted() and every letter in letters { result.has(letter.size) }
+
   var sizes = List<Size>()
   for letter in letters { sizes.push_unique(letter.size) }
   sizes.sorted()
@@ -36,8 +42,18 @@ fn distinct_sizes(letters: [Text]) -> List<Size> {
 
 pub fn Collator.defines(self, letter: Str) -> Bool { @ranks.has(letter) }
 
+// The text's first `size` bytes are a defined letter.
+spec fn Collator.matches(self, text: Str, size: Int) -> Bool {
+  text.slice(0, size) is some(start) and @ranks.has(start)
+}
+
 // Returns the size of the longest defined letter that the text starts with.
 fn Collator.longest_match(self, text: Str) -> Size? {
+  claim if result is some(size) { @matches(text, size) }
+  claim every size in 0..=text.size {
+    if @matches(text, size) { result is some(found) and size <= found }
+  }
+
   for size in reverse @sizes {
     if text.slice(0, size) is some(start) and @defines(start) { return size }
   }
@@ -45,10 +61,30 @@ fn Collator.longest_match(self, text: Str) -> Size? {
   none
 }
 
+spec fn start_of(letters: [Str], index: Int) -> Int { letters[..index].sum(letter => letter.size) }
+
+// The text has this letter at `start`, and no longer one that's defined. Nor has it a shorter one,
+// unless this one is defined too.
+spec fn Collator.is_first_letter(self, text: Str, start: Int, letter: Str) -> Bool {
+  rest = text.slice(start, text.size) else return false
+  rest.starts_with(letter) and every size in 0..=rest.size {
+    if @matches(rest, size) { size <= letter.size and @matches(rest, letter.size) }
+  }
+}
+
 // Splits text that's in NFC into letters. A character that starts no defined letter stands alone.
 pub fn Collator.split(self, text: Str) -> List<Str> {
+  claim start_of(result, result.size) == text.size
+  claim every i in 0..result.size { @is_first_letter(text, start_of(result, i), result[i]) }
+
   var letters = List<Str>(), rest = text
   while not rest.is_empty() {
+    invariant start_of(letters, letters.size) + rest.size == text.size
+    invariant rest.bytes == text.bytes[text.size - rest.size..]
+    invariant every i in 0..letters.size {
+      @is_first_letter(text, start_of(letters, i), letters[i])
+    }
+
     size = @longest_match(rest) else rest.first_chars(1).size
     letters.push(rest[..size])
     rest = rest[size..]
@@ -69,17 +105,64 @@ pub fn Collator.word_ranks(self, spelling: Str) -> List<Rank> {
   @split(text).map(letter => @rank(letter))
 }
 
-// Words that tie stay in the order that they had.
+// No word follows one that it comes before, and words that tie are in the order that they had.
+pub spec fn is_in_order(words: [Word]) -> Bool {
+  every j in 0..words.size {
+    every i in 0..j {
+      not comes_before(words[j].ranks, words[i].ranks)
+        and (comes_before(words[i].ranks, words[j].ranks) or words[i].position < words[j].position)
+    }
+  }
+}
+
 pub fn Collator.sort(self, spellings: [Str]) -> List<Word> {
   from spellings
+  claim is_permutation(result.map(word => word.spelling), spellings)
+  claim every word in result { word.spelling == spellings[word.position] }
+  claim every word in result { word.ranks == @word_ranks(word.spelling) }
+  claim is_in_order(result)
 
   var words = List<Word>()
   for position, spelling in spellings {
     words.push(Word { spelling, position, ranks: @word_ranks(spelling) })
   }
 
-  words.sort_with((a, b) => precedes(a.ranks, b.ranks))
+  sort_words(edit words)
   words
+}
+
+fn sort_words(edit words: List<Word>) {
+  proved require every j in 0..words.size { words[j].position == j }
+  claim is_permutation(words, old words)
+  claim is_in_order(words)
+
+  proof words_can_be_sorted(words)
+  words.sort_with((a, b) => precedes(a.ranks, b.ranks))
+  prove words.sorted((a, b) => precedes(a.ranks, b.ranks))
+  prove every j in 0..words.size {
+    every i in 0..j {
+      comes_before(words[i].ranks, words[j].ranks) or words[i].position < words[j].position
+    }
+  } by {
+    tied_items_kept_order(words, old words, i, j, (a, b) => precedes(a.ranks, b.ranks))
+  }
+}
+
+proof fn words_can_be_sorted(words: [Word]) {
+  claim is_strict_weak_order(words, (a, b) => comes_before(a.ranks, b.ranks))
+
+  prove every a in words {
+    every b in words {
+      every c in words {
+        not (comes_before(a.ranks, b.ranks) and comes_before(b.ranks, a.ranks))
+          and (not comes_before(a.ranks, c.ranks)
+            or comes_before(a.ranks, b.ranks)
+            or comes_before(b.ranks, c.ranks))
+      }
+    }
+  } by {
+    order_is_consistent(a.ranks, b.ranks, c.ranks)
+  }
 }
 
 // Returns the characters of these words that aren't in the alphabet, in Unicode order.

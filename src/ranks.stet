@@ -17,8 +17,39 @@ pub fn Rank.at_level(self, level: Level) -> u32 {
 // `at` counts letters from 0. If one word is the start of the other, it's the shorter one's size.
 pub data Difference { level: Level, at: Size }
 
+// The words' first `count` letters are equal at this level.
+pub spec fn agree_up_to(a: [Rank], b: [Rank], level: Level, count: Int) -> Bool {
+  0 <= count <= min(a.size, b.size)
+    and every i in 0..count { a[i].at_level(level) == b[i].at_level(level) }
+}
+
+pub spec fn agree(a: [Rank], b: [Rank], level: Level) -> Bool {
+  a.size == b.size and agree_up_to(a, b, level, a.size)
+}
+
+// The words agree before `at`, and there `a` ends or has the lower letter.
+pub spec fn is_lower_at(a: [Rank], b: [Rank], level: Level, at: Int) -> Bool {
+  agree_up_to(a, b, level, at)
+    and at < b.size
+    and (at == a.size or a[at].at_level(level) < b[at].at_level(level))
+}
+
+pub spec fn is_lower(a: [Rank], b: [Rank], level: Level) -> Bool {
+  any at in 0..b.size { is_lower_at(a, b, level, at) }
+}
+
+// Letters decide. Accents only decide between the same letters, and case between the same accents.
+pub spec fn comes_before(a: [Rank], b: [Rank]) -> Bool {
+  is_lower(a, b, :letter)
+    or (agree(a, b, :letter) and is_lower(a, b, :accent))
+    or (agree(a, b, :letter) and agree(a, b, :accent) and is_lower(a, b, :case))
+}
+
 // Returns where the words first differ at this level.
-pub fn first_difference(a: [Rank], b: [Rank], level: Level) -> Size? {
+fn first_difference(a: [Rank], b: [Rank], level: Level) -> Size? {
+  claim (result is none) == agree(a, b, level)
+  claim if result is some(at) { is_lower_at(a, b, level, at) or is_lower_at(b, a, level, at) }
+
   shorter = min(a.size, b.size)
   for at in 0..shorter {
     if a[at].at_level(level) != b[at].at_level(level) { return at }
@@ -29,6 +60,13 @@ pub fn first_difference(a: [Rank], b: [Rank], level: Level) -> Size? {
 
 // Returns the difference that orders the words, or none if they tie.
 pub fn deciding_difference(a: [Rank], b: [Rank]) -> Difference? {
+  claim (result is none) == (agree(a, b, :letter) and agree(a, b, :accent) and agree(a, b, :case))
+  claim if result is some(found) {
+    (is_lower_at(a, b, found.level, found.at) or is_lower_at(b, a, found.level, found.at))
+      and (found.level == :letter or agree(a, b, :letter))
+      and (found.level != :case or agree(a, b, :accent))
+  }
+
   if first_difference(a, b, :letter) is some(at) { return Difference { level: :letter, at } }
   if first_difference(a, b, :accent) is some(at) { return Difference { level: :accent, at } }
   if first_difference(a, b, :case) is some(at) { return Difference { level: :case, at } }
@@ -36,6 +74,61 @@ pub fn deciding_difference(a: [Rank], b: [Rank]) -> Difference? {
 }
 
 pub fn precedes(a: [Rank], b: [Rank]) -> Bool {
+  claim result == comes_before(a, b)
+
   Difference { level, at } = deciding_difference(a, b) else return false
   at < b.size and (at == a.size or a[at].at_level(level) < b[at].at_level(level))
+}
+
+// No accent or capital can bring a word ahead of one with an earlier letter, wherever that is.
+pub proof fn letters_outrank_the_rest(a: [Rank], b: [Rank], at: Int) {
+  require 0 <= at < min(a.size, b.size)
+  require every i in 0..at { a[i].letter == b[i].letter }
+  require a[at].letter < b[at].letter
+
+  claim precedes(a, b) and not precedes(b, a)
+}
+
+// No capital can bring a word ahead of one with the same letters and an earlier accent.
+pub proof fn accents_outrank_case(a: [Rank], b: [Rank], at: Int) {
+  require 0 <= at < a.size, a.size == b.size
+  require every i in 0..a.size { a[i].letter == b[i].letter }
+  require every i in 0..at { a[i].accent == b[i].accent }
+  require a[at].accent < b[at].accent
+
+  claim precedes(a, b) and not precedes(b, a)
+}
+
+// The order never goes in a circle, so every list can be sorted.
+pub proof fn order_is_consistent(a: [Rank], b: [Rank], c: [Rank]) {
+  claim not (comes_before(a, b) and comes_before(b, a))
+  claim if comes_before(a, c) { comes_before(a, b) or comes_before(b, c) }
+
+  level_is_ordered(a, b, c, :letter)
+  level_is_ordered(a, b, c, :accent)
+  level_is_ordered(a, b, c, :case)
+}
+
+proof fn level_is_ordered(a: [Rank], b: [Rank], c: [Rank], level: Level) {
+  claim is_lower(a, b, level) or is_lower(b, a, level) or agree(a, b, level)
+  claim is_lower(b, c, level) or is_lower(c, b, level) or agree(b, c, level)
+  claim if is_lower(a, c, level) { is_lower(a, b, level) or is_lower(b, c, level) }
+  claim if agree(a, c, level) { is_lower(b, a, level) == is_lower(b, c, level) }
+  claim if agree(a, c, level) { is_lower(a, b, level) == is_lower(c, b, level) }
+  claim if agree(a, c, level) { agree(a, b, level) == agree(b, c, level) }
+
+  differ_or_agree(a, b, level, 0)
+  differ_or_agree(b, c, level, 0)
+}
+
+proof fn differ_or_agree(a: [Rank], b: [Rank], level: Level, at: Int) {
+  require agree_up_to(a, b, level, at)
+  claim is_lower(a, b, level) or is_lower(b, a, level) or agree(a, b, level)
+  decreases a.size - at
+
+  if agree_up_to(a, b, level, at + 1) {
+    differ_or_agree(a, b, level, at + 1)
+  } else {
+    prove is_lower_at(a, b, level, at) or is_lower_at(b, a, level, at) or agree(a, b, level)
+  }
 }
