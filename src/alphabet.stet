@@ -52,7 +52,18 @@ pub fn Alphabet.with_rules(take self, rules: [Rule]) -> Alphabet {
   alphabet
 }
 
+spec fn letters(entries: [Entry]) -> [Text] { entries.map(entry => entry.letter) }
+
+spec fn others(entries: [Entry], letter: Str) -> [Text] {
+  letters(entries).filter(other => other != letter)
+}
+
 pub fn Alphabet.apply(edit self, rule: Rule) {
+  claim if fails { identical(self, old self) }
+  claim fails == (rule.letter == rule.anchor or not letters(old @entries).has(rule.anchor))
+  claim if succeeds { letters(@entries).has(rule.letter) }
+  claim others(@entries, rule.letter) == others(old @entries, rule.letter)
+
   if @find(rule.anchor) is none {
     fail rule_error(rule, "{written(rule.anchor)} isn't in the alphabet yet, so it can't follow &")
   }
@@ -61,13 +72,19 @@ pub fn Alphabet.apply(edit self, rule: Rule) {
     fail rule_error(rule, "{written(rule.letter)} can't be placed next to itself")
   }
 
-  if @find(rule.letter) is some(at) { remove_entry(edit @entries, at) }
+  if @find(rule.letter) is some(at) {
+    remove_entry(edit @entries, at)
+    proof inserting_keeps_others(@entries, old @entries, at, rule.letter)
+  }
+
   anchor_at = @find(rule.anchor) else panic("only another letter was removed")
   insert_entry(edit @entries, anchor_at, rule)
 }
 
 // The neighbors of the removed letter differ from each other as much as they did before.
 fn remove_entry(edit entries: List<Entry>, at: Int) {
+  claim letters(entries) == letters(old entries)[..at] + letters(old entries)[at + 1..]
+
   removed = entries.remove(at)
   if at < entries.size and removed.level.outranks(entries[at].level) {
     entries[at].level = removed.level
@@ -76,13 +93,21 @@ fn remove_entry(edit entries: List<Entry>, at: Int) {
 
 // The letter goes next to the anchor's whole group, so `&c < č` puts it after C as well as c.
 fn insert_entry(edit entries: List<Entry>, anchor_at: Int, rule: Rule) {
+  claim letters(entries).has(rule.letter)
+  claim others(entries, rule.letter) == others(old entries, rule.letter)
+
   entry = Entry { letter: rule.letter, level: rule.level, placed_by: rule }
   match rule.side {
-    :after => entries.insert(group_end(entries, anchor_at, rule.level), entry)
+    :after => {
+      end = group_end(entries, anchor_at, rule.level)
+      entries.insert(end, entry)
+      proof inserting_keeps_others(old entries, entries, end, rule.letter)
+    }
     :before => {
       start = group_start(entries, anchor_at, rule.level)
       entries.insert(start, Entry { ..entry, level: entries[start].level })
       entries[start + 1].level = rule.level
+      proof inserting_keeps_others(old entries, entries, start, rule.letter)
     }
   }
 }
@@ -105,4 +130,16 @@ pub fn Alphabet.text(self) -> Text {
   var text = written(@entries[0].letter)
   for entry in @entries[1..] { text.add(" {entry.level.sign} {written(entry.letter)}") }
   text
+}
+
+proof fn inserting_keeps_others(shorter: [Entry], longer: [Entry], at: Int, letter: Str) {
+  require 0 <= at <= shorter.size, longer.size == shorter.size + 1, longer[at].letter == letter
+  require every i in 0..shorter.size {
+    shorter[i].letter == longer[if i < at { i } else { i + 1 }].letter
+  }
+
+  claim others(longer, letter) == others(shorter, letter)
+
+  prove letters(longer) == letters(shorter)[..at] + [longer[at].letter] + letters(shorter)[at..]
+  prove letters(shorter) == letters(shorter)[..at] + letters(shorter)[at..]
 }

@@ -16,6 +16,7 @@ pub data Word { spelling: Str, position: Int, ranks: List<Rank> }
 
 pub fn Collator.new(alphabet: Alphabet) -> Collator {
   claim every entry in alphabet.entries { result.defines(entry.letter) }
+  claim every letter, _ in result.ranks { alphabet.entries.any(entry => entry.letter == letter) }
 
   var ranks = Map<Text, Rank>(), rank = Rank { letter: 0 }
   for entry in alphabet.entries {

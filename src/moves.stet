@@ -14,6 +14,15 @@ pub data Placed { spelling: Str, old_place: Int, change: Change }
 
 // Returns every word, in the new order.
 pub fn compare(old_alphabet: Alphabet, new_alphabet: Alphabet, spellings: [Str]) -> List<Placed> {
+  claim result.size == spellings.size
+  claim every j in 0..result.size {
+    every i in 0..j {
+      if result[i].change is :stays and result[j].change is :stays {
+        result[i].old_place < result[j].old_place
+      }
+    }
+  }
+
   collators = [Collator(old_alphabet), Collator(new_alphabet)]
   var old_places = List.filled(spellings.size, 0)
   for place, word in collators[0].sort(spellings) { old_places[word.position] = place }
@@ -34,15 +43,32 @@ fn has_any_letter(collators: [Collator], spelling: Str, letters: Set<Text>) -> B
   collators.any(collator => collator.split(text).any(letter => letters.has(letter)))
 }
 
+spec fn increase_below(places: [Int], limit: Int) -> Bool {
+  every j in 0..places.size {
+    places[j] < limit and every i in 0..j { places[i] < places[j] }
+  }
+}
+
 // Returns the new places of the words that stay. Those are the words with no changed letter, which
 // can't pass each other, and as many others as are still in order with them and with each other.
 fn staying(old_places: [Int], is_affected: [Bool]) -> List<Int> {
+  claim every place in result { 0 <= place < old_places.size }
+  claim every j in 0..result.size {
+    every i in 0..j {
+      result[i] < result[j] and old_places[result[i]] < old_places[result[j]]
+    }
+  }
+
   var candidates = List<Int>(), start = 0
-  for end in 0..=old_places.size {
+  for end in 0..old_places.size + 1 {
+    invariant start <= end and increase_below(candidates, start)
+
     if end < old_places.size and is_affected[end] { continue }
     low = if start == 0 { -1 } else { old_places[start - 1] }
     high = if end == old_places.size { old_places.size } else { old_places[end] }
     for place in start..end {
+      invariant increase_below(candidates, place)
+
       if low < old_places[place] < high { candidates.push(place) }
     }
 
@@ -55,6 +81,12 @@ fn staying(old_places: [Int], is_affected: [Bool]) -> List<Int> {
 
 // A word that doesn't stay has passed one of the two nearest words that do.
 fn mark_moves(edit words: List<Placed>, staying_places: [Int]) {
+  claim words.size == (old words).size
+  claim every at in 0..words.size {
+    words[at].old_place == (old words)[at].old_place
+      and (words[at].change is not :stays or staying_places.has(at))
+  }
+
   var start = 0
   for end in staying_places + [words.size] {
     for place in start..end {
