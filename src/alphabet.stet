@@ -62,6 +62,8 @@ pub fn Alphabet.apply(edit self, rule: Rule) {
   claim if fails { identical(self, old self) }
   claim fails == (rule.letter == rule.anchor or not letters(old @entries).has(rule.anchor))
   claim if succeeds { letters(@entries).has(rule.letter) }
+
+  // The letters that the rule doesn't place stay in their order.
   claim others(@entries, rule.letter) == others(old @entries, rule.letter)
 
   if @find(rule.anchor) is none {
@@ -72,10 +74,7 @@ pub fn Alphabet.apply(edit self, rule: Rule) {
     fail rule_error(rule, "{written(rule.letter)} can't be placed next to itself")
   }
 
-  if @find(rule.letter) is some(at) {
-    remove_entry(edit @entries, at)
-    proof inserting_keeps_others(@entries, old @entries, at, rule.letter)
-  }
+  if @find(rule.letter) is some(at) { remove_entry(edit @entries, at) }
 
   anchor_at = @find(rule.anchor) else panic("only another letter was removed")
   insert_entry(edit @entries, anchor_at, rule)
@@ -141,5 +140,4 @@ proof fn inserting_keeps_others(shorter: [Entry], longer: [Entry], at: Int, lett
   claim others(longer, letter) == others(shorter, letter)
 
   prove letters(longer) == letters(shorter)[..at] + [longer[at].letter] + letters(shorter)[at..]
-  prove letters(shorter) == letters(shorter)[..at] + letters(shorter)[at..]
 }

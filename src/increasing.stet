@@ -25,7 +25,6 @@ pub fn longest_increasing(values: [Int]) -> List<Int> {
 
   var positions = List<Int>(), next = ends.last()
   while next is some(at) {
-    invariant every p in positions { 0 <= p < values.size }
     invariant if next is some(n) {
       0 <= n < values.size and every p in positions { n < p and values[n] < values[p] }
     }

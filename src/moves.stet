@@ -15,6 +15,8 @@ pub data Placed { spelling: Str, old_place: Int, change: Change }
 // Returns every word, in the new order.
 pub fn compare(old_alphabet: Alphabet, new_alphabet: Alphabet, spellings: [Str]) -> List<Placed> {
   claim result.size == spellings.size
+
+  // No word that's said to stay has passed another.
   claim every j in 0..result.size {
     every i in 0..j {
       if result[i].change is :stays and result[j].change is :stays {
@@ -67,8 +69,6 @@ fn staying(old_places: [Int], is_affected: [Bool]) -> List<Int> {
     low = if start == 0 { -1 } else { old_places[start - 1] }
     high = if end == old_places.size { old_places.size } else { old_places[end] }
     for place in start..end {
-      invariant increase_below(candidates, place)
-
       if low < old_places[place] < high { candidates.push(place) }
     }
 

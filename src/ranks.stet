@@ -126,9 +126,5 @@ proof fn differ_or_agree(a: [Rank], b: [Rank], level: Level, at: Int) {
   claim is_lower(a, b, level) or is_lower(b, a, level) or agree(a, b, level)
   decreases a.size - at
 
-  if agree_up_to(a, b, level, at + 1) {
-    differ_or_agree(a, b, level, at + 1)
-  } else {
-    prove is_lower_at(a, b, level, at) or is_lower_at(b, a, level, at) or agree(a, b, level)
-  }
+  if agree_up_to(a, b, level, at + 1) { differ_or_agree(a, b, level, at + 1) }
 }
