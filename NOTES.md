@@ -16,3 +16,17 @@
 5. Consolidated rules give exactly the same order as the originals.
 6. An explanation never disagrees with the sorted list.
 7. A comparison misses no move: the words that it doesn't list keep their order.
+
+## Other rules
+- Within a level, the leftmost difference decides, and a word precedes a longer one that it starts.
+- Of two rules with the same anchor and sign, the later one goes closer to the anchor.
+- A letter stays where it was placed, even if its anchor moves later.
+- A letter can't be placed next to itself, and a base alphabet can't list one twice.
+- An invisible character in a rule is refused unless it's written as an escape.
+- Only blank lines, line endings and a byte-order mark are dropped from a word list. Repeats and
+  spaces around a word are kept, and the output's lines end in LF.
+- The warning lists the first 20 undefined characters, and counts the rest. It doesn't change the
+  exit code.
+- Consolidated rules depend only on the base and the resulting alphabet. They place no letter twice,
+  and leave out comments. They aren't always the shortest possible.
+- `compare` counts places from 1 in the sorted lists. A word that moves can end up at the same place.

@@ -1,12 +1,78 @@
 # Alphabet Order Rules
 
-A command-line tool, written in Stet.
+`alphabet` reads ordering rules such as `&c < č <<< Č`. It sorts a word list by them, explains them,
+shows which words a proposed change would move, and joins several files of rules into one.
 
-    echo hello | stet run    # runs it. Its own arguments go after --
-    stet test                # checks the code and runs its tests
-    stet release             # writes a release to out/
+Build it with `stet release -o out/alphabet`. The examples use the files in samples/.
 
-- src/main.stet reads the arguments and files, and src/rules.stet is the place for the logic.
-- src/main.tests has the tests. `stet test --scripts` also runs test/run.sh, which tries the built tool.
-- package.stet lists what the tool may access, and any packages that it uses.
-- AGENTS.md has instructions for coding agents. `stet doc first tool` prints the guide to the language and to tools.
+    out/alphabet sort samples/current.rules samples/words.txt
+    out/alphabet explain samples/change.rules
+    out/alphabet why samples/current.rules čáhci cuoppu
+    out/alphabet consolidate samples/current.rules samples/change.rules > out/proposed.rules
+    out/alphabet compare samples/current.rules out/proposed.rules samples/words.txt
+
+The last of those prints:
+
+    Letters that the new rules place differently:
+      &a << á <<< Á
+      &n < nj <<< Nj <<< NJ
+
+    2 of 19 words move, and 1 more only shifts to make room.
+
+    word     old  new  now           because  was
+    njálbmi   10   11  after nuorra  n < nj   j < u
+    njuolla   11   12  after nuorra  n < nj   j < u
+
+When two words pass each other, one with a changed letter is said to *move*. The words that don't
+move keep their order, and `--all` also lists those of them that *shift* to make room. To ask `why`
+about a word that starts with a hyphen, put `--` before the words.
+
+Files are UTF-8. A word list has a word on each line, and is read from standard input if you name
+none. The exit code is 1 for a mistake in a file, which is reported with its line, 2 for a wrong
+command line or a file that can't be read, and 3 if the output couldn't be written.
+
+## Writing rules
+
+The notation is a part of CLDR's. Rules apply in order, and may run over several lines.
+
+| Write | To say |
+|-|-|
+| `&c < č` | č is its own letter, after c and all of c's accents and cases |
+| `&e << é` | é is e with an accent |
+| `&č <<< Č` | Č differs from č only in case |
+| `&v = w` | w sorts the same as v |
+| `&n < nj <<< Nj <<< NJ` | nj counts as one letter. Each sign goes on from the letter before it |
+| `&[before 1]b < á` | á goes just before b. `[before 2]` goes with `<<`, and `[before 3]` with `<<<` |
+| `'-'`, `\-`, `''`, `\u0301` | ASCII punctuation, an apostrophe, or a character by its code |
+| `# text` | a comment |
+
+- A letter difference anywhere in a word outranks accent differences, which outrank case. Words that
+  tie stay in the list's order.
+- The longest defined sequence is matched first. It doesn't matter whether č is stored as one
+  character or as c and a caron, and a word is printed as it was stored.
+- A rule places just the form that it names, so name the capitals too.
+- What follows `&` has to be one letter of the alphabet so far. CLDR's expansions, such as
+  `&ae << æ`, and its other options are refused.
+- The base alphabet is space, `-`, `'`, `.`, 0 to 9, and a to z with capitals. `--base FILE` names
+  another, written as one chain such as `a <<< A < b <<< B`. Use consolidated rules with the base
+  that they were made for.
+- A character that's not in the alphabet sorts after all of it, with a warning.
+
+## What's proved, and what's tested
+
+Proved:
+- Given the ranks of two words' letters, a letter difference anywhere outranks accents, and accents
+  outrank case. The difference that's found for an explanation is the one that decides the order.
+- Splitting a word takes the longest defined letter at each point, and loses no character.
+- Sorting returns the same spellings, each as often as it was given, in the order of their ranks, with
+  ties in the list's order.
+- A rule leaves all the other letters in their order.
+- The words that a comparison says stay are in the order of their old places.
+
+Checked on every run: before consolidated rules are printed, they're read back, applied to the base
+and compared with the alphabet that the originals give. If they differed, the command would stop.
+
+Only tested: where a rule puts its letter, the ranks that letters get, each word's old place, and
+that a word that's said to move really passes another. Those, and consolidation, are compared with a
+separate plain model on generated rules and words. Reading rules and word lists, and the wording of
+the output, are tested too, mostly on examples.
