@@ -1,4 +1,4 @@
-import ./model { Model, Spelling, Step, small_base, spell }
+import ./model { Model, Spelling, Step, short_words, small_base, spell }
 import ./notation
 
 fn latin_with(rules: Str) -> Collator {
@@ -32,14 +32,33 @@ test "an accent that's typed apart sorts the same, and stays as it was typed" {
   expect sorted("&c < č", "d \u{10d}a c\u{30c}a cz") == "cz \u{10d}a c\u{30c}a d"
 }
 
+test "two accents on a letter can be typed in either order" {
+  (one, other) = ("a\u{323}\u{302}", "a\u{302}\u{323}")
+  expect sorted("&a < {other}", "b {other} ậ {one} az") == "az {other} ậ {one} b"
+}
+
+test "the base alphabet has punctuation, then digits, then each letter and its capital" {
+  letters = "abcdefghijklmnopqrstuvwxyz".char_list().map(c => "{c} <<< {"{c}".upper_ascii()}")
+  expect Alphabet.latin().text()
+    == `' ' < \- < \' < \. < 0 < 1 < 2 < 3 < 4 < 5 < 6 < 7 < 8 < 9 < ` + letters.join(" < ")
+  expect sorted("", "ab a1 a.b a'b a-c a") == "a a-c a'b a.b a1 ab"
+}
+
 test "a character that isn't in the alphabet comes last" {
   expect sorted("&z < ž", "é ž ! \u{10ffff} z") == "z ž ! é \u{10ffff}"
 }
 
-test "words sort as in the model" (steps: List<Step>, spellings: List<Spelling>) {
+fn expect_models_order(steps: [Step], words: [Text]) {
   expected = Model(steps)
-  words = spell(spellings)
   collator = Collator(Alphabet.parse(small_base).with_rules(notation.parse_rules(expected.rules)))
   expect collator.sort(words.map(word => word[..])).map(word => copy word.spelling)
     == expected.sorted(words)
+}
+
+test "words sort as in the model" (steps: List<Step>, spellings: List<Spelling>) {
+  expect_models_order(steps, spell(spellings))
+}
+
+test "so do all the words of one or two characters" (steps: List<Step>) {
+  expect_models_order(steps, short_words())
 }

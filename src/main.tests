@@ -20,6 +20,9 @@ fn refuses(exit_code: u8, message: Str) -> CommandResult {
 
 fn as_lines(words: [Text]) -> Text { words.map(word => "{word}\n").join("") }
 
+// A line that has only spaces is blank, and so isn't a word.
+fn without_blanks(words: [Text]) -> List<Text> { words.filter(word => word.replace(" ", "") != "") }
+
 test "sort reads a file or standard input" with scenarios {
   with_tool(() => {
     expect run_command("sort now words") == prints("cuoppu\nčáhci\nČáhci\ndálvi\n")
@@ -52,7 +55,8 @@ test "sort prints what the model does" (steps: List<Step>, spellings: List<Spell
   with_tool(() => {
     write_file("rules", expected.rules)
     outcome = run_command("sort --base small rules", input: as_lines(words))
-    expect (outcome.exit_code, outcome.stdout) == (0, as_lines(expected.sorted(words)))
+    expect (outcome.exit_code, outcome.stdout)
+      == (0, as_lines(expected.sorted(without_blanks(words))))
   })
 }
 

@@ -3,17 +3,26 @@
 
 pub const small_base = "a <<< A < b <<< B < c"
 
-// There are few letters, so that rules often move the same one, and sequences overlap.
-pub table Letter | text: Str {
-  a              | "a"
-  capital_a      | "A"
-  b              | "b"
-  capital_b      | "B"
-  c              | "c"
-  c_caron        | "č"
-  ab             | "ab"
-  bc             | "bc"
-  abc            | "abč"
+// There are few letters, so that rules often move the same one, and sequences overlap. `typed` is
+// how a rule spells the letter, and `shown` is how the program should write it.
+pub table Letter | text: Str  | typed: Str  | shown: Str {
+  a              | "a"        | "a"         | "a"
+  capital_a      | "A"        | "A"         | "A"
+  b              | "b"        | "b"         | "b"
+  capital_b      | "B"        | "B"         | "B"
+  c              | "c"        | "c"         | "c"
+  c_caron        | "č"        | "č"         | "č"
+  c_caron_apart  | "č"        | "c\u{30c}"  | "č"
+  b_caron        | "b\u{30c}" | "b\u{30c}"  | "b\u{30c}"
+  caron          | "\u{30c}"  | `\u030c`    | `\u030C`
+  ab             | "ab"       | "ab"        | "ab"
+  bc             | "bc"       | "bc"        | "bc"
+  abc            | "abč"      | "abč"       | "abč"
+  abc_apart      | "abč"      | `abc\u030C` | "abč"
+  hyphen         | "-"        | "'-'"       | `\-`
+  space          | " "        | "' '"       | "' '"
+  ampersand      | "&"        | `\&`        | `\&`
+  c_apostrophe   | "c'"       | "c''"       | `c\'`
 }
 
 pub table Sign | text: Str {
@@ -28,7 +37,8 @@ pub data Step { anchor: Letter, is_before: Bool, sign: Sign, letter: Letter }
 // `rules` has the steps that were taken, in the program's notation.
 pub data Model { numbers: Map<Text, List<Int>>, rules: Text }
 
-// Takes the steps from the small base, and leaves out any that the notation doesn't allow.
+// Takes the steps from the small base. An anchor that isn't defined yet is swapped for one that is,
+// and a step that would place a letter next to itself is left out.
 pub fn Model.new(steps: [Step]) -> Model {
   var model = Model { numbers: Map(), rules: "" }
   model.numbers["a"] = [0, 0, 0, 0]
@@ -37,7 +47,14 @@ pub fn Model.new(steps: [Step]) -> Model {
   model.numbers["B"] = [1, 0, 1, 0]
   model.numbers["c"] = [2, 0, 0, 0]
   for step in steps {
-    if step.anchor != step.letter and model.numbers.has(step.anchor.text) { model.take_step(step) }
+    defined = Letter.all.filter(letter => model.numbers.has(letter.text))
+    anchor = if defined.has(step.anchor) {
+      step.anchor
+    } else {
+      defined[Int(step.anchor) % defined.size]
+    }
+
+    if anchor.text != step.letter.text { model.take_step(Step { ..step, anchor }) }
   }
 
   model
@@ -56,23 +73,28 @@ fn Model.take_step(edit self, step: Step) {
   @numbers[step.letter.text] =
     List.filled_by(4, i => if i < depth { anchor[i] } else if i == depth { number } else { 0 })
   option = if is_before { "[before {depth + 1}]" } else { "" }
-  @rules.add("&{option}{step.anchor.text} {step.sign.text} {step.letter.text}\n")
+  @rules.add("&{option}{step.anchor.typed} {step.sign.text} {step.letter.typed}\n")
+}
+
+pub fn shown(text: Str) -> Text {
+  if text == "'" { return `\'` }
+  Letter.all.first_where(letter => letter.text == text)?.shown else text
 }
 
 pub fn Model.chain(self) -> Text {
   letters = @numbers.entry_list().sorted_by(entry => entry.value)
-  var chain = copy letters[0].key
+  var chain = shown(letters[0].key)
   for at in 1..letters.size {
     sign = Sign.all.first_where(
       sign => letters[at - 1].value[Int(sign)] != letters[at].value[Int(sign)]
     ) else panic("no two letters have the same numbers")
-    chain.add(" {sign.text} {letters[at].key}")
+    chain.add(" {sign.text} {shown(letters[at].key)}")
   }
 
   chain
 }
 
-// The characters that words are made of. No rule defines x or é.
+// The characters that words are made of. No rule defines x, é or a lone apostrophe.
 pub table Character | text: Str {
   a                 | "a"
   capital_a         | "A"
@@ -82,6 +104,21 @@ pub table Character | text: Str {
   c_caron           | "č"
   x                 | "x"
   e_acute           | "é"
+  c_caron_apart     | "c\u{30c}"
+  e_acute_apart     | "e\u{301}"
+  caron             | "\u{30c}"
+  hyphen            | "-"
+  space             | " "
+  apostrophe        | "'"
+}
+
+// Joins each accent to its letter, where Unicode has one character for both. It has none for b̌.
+fn composed(word: Str) -> Text {
+  word
+    .replace("a\u{30c}", "ǎ")
+    .replace("A\u{30c}", "Ǎ")
+    .replace("c\u{30c}", "č")
+    .replace("e\u{301}", "é")
 }
 
 // Words are short, so that they often share their letters.
@@ -91,20 +128,34 @@ pub fn spell(spellings: [Spelling]) -> List<Text> {
   spellings.map(spelling => spelling.map(character => character.text).join(""))
 }
 
-// Returns all the word's first numbers, then all its second ones, and then all its third ones.
-pub fn Model.key(self, word: Str) -> (List<Int>, List<Int>, List<Int>) {
-  var rest = word, letters = List<List<Int>>()
-  while rest != "" {
-    matches = @numbers.entry_list().filter(entry => rest.starts_with(entry.key))
-    if matches.max_by(entry => entry.key.size) is some(longest) {
-      letters.push(longest.value)
-      rest = rest[longest.key.size..]
-    } else {
-      unknown = rest.next_char() else panic("there's more")
-      letters.push([1_000_000 + Int(unknown), 0, 0, 0])
-    }
+// Every word of one or two characters. Drawn words seldom differ only in an accent or a case.
+pub fn short_words() -> List<Text> {
+  var words = List<Text>()
+  for first in Character.all {
+    for second in Character.all { words.push(first.text + second.text) }
+    words.push(first.text)
   }
 
+  words
+}
+
+pub fn Model.split(self, word: Str) -> List<Text> {
+  text = composed(word)
+  var rest = text[..], letters = List<Text>()
+  while rest != "" {
+    matches = @numbers.keys().filter(letter => rest.starts_with(letter))
+    size = matches.map(letter => letter.size).max() else rest.first_chars(1).size
+    letters.push(rest[..size])
+    rest = rest[size..]
+  }
+
+  letters
+}
+
+// Returns all the word's first numbers, then all its second ones, and then all its third ones.
+pub fn Model.key(self, word: Str) -> (List<Int>, List<Int>, List<Int>) {
+  letters = @split(word)
+    .map(letter => copy @numbers.get(letter) else [1_000_000 + Int(letter.char_list()[0]), 0, 0, 0])
   (letters.map(n => n[0]), letters.map(n => n[1]), letters.map(n => n[2]))
 }
 
