@@ -64,11 +64,15 @@ fn Collator.longest_match(self, text: Str) -> Size? {
 
 spec fn start_of(letters: [Str], index: Int) -> Int { letters[..index].sum(letter => letter.size) }
 
+spec fn Collator.is_letter(self, piece: Str) -> Bool {
+  @ranks.has(piece) or piece.bytes.char_count() == 1
+}
+
 // The text has this letter at `start`, and no longer one that's defined. Nor has it a shorter one,
-// unless this one is defined too.
+// unless this one is defined too. If it isn't defined, it's a single character.
 spec fn Collator.is_first_letter(self, text: Str, start: Int, letter: Str) -> Bool {
   rest = text.slice(start, text.size) else return false
-  rest.starts_with(letter) and every size in 0..=rest.size {
+  rest.starts_with(letter) and @is_letter(letter) and every size in 0..=rest.size {
     if @matches(rest, size) { size <= letter.size and @matches(rest, letter.size) }
   }
 }
@@ -76,6 +80,7 @@ spec fn Collator.is_first_letter(self, text: Str, start: Int, letter: Str) -> Bo
 // Splits text that's in NFC into letters. A character that starts no defined letter stands alone.
 pub fn Collator.split(self, text: Str) -> List<Str> {
   claim start_of(result, result.size) == text.size
+  claim every letter in result { @is_letter(letter) }
   claim every i in 0..result.size { @is_first_letter(text, start_of(result, i), result[i]) }
 
   var letters = List<Str>(), rest = text

@@ -27,6 +27,11 @@ test "the longest defined sequence is matched first" {
   expect sorted("&h < ch", "chata hrad cibule ich") == "cibule hrad chata ich"
 }
 
+test "a character that isn't in the alphabet stands alone" {
+  expect latin_with("&h < ch").split("øch😀😀\u{301}ch!")
+    == ["ø", "ch", "😀", "😀", "\u{301}", "ch", "!"]
+}
+
 test "an accent that's typed apart sorts the same, and stays as it was typed" {
   expect sorted("&c < č", "d c\u{30c}a \u{10d}a cz") == "cz c\u{30c}a \u{10d}a d"
   expect sorted("&c < č", "d \u{10d}a c\u{30c}a cz") == "cz \u{10d}a c\u{30c}a d"
