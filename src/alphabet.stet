@@ -1,12 +1,17 @@
 // An alphabet is a chain of letters, and rules add letters to it or move them.
+import ./distances {
+  distance, gap, has_letter, has_no_repeats, is_placed, keeps_others, position, strength,
+}
 import ./notation { Level, Rule, written }
 
 // `level` is how the letter differs from the one before it, and is :letter for the first.
 // `placed_by` is the last rule that placed it, or none if it's where the base alphabet has it.
 pub data Entry { letter: Text, level: Level, placed_by: Rule? = none }
 
-// It has at least one letter, and none twice.
 pub type Alphabet { pub readonly entries: List<Entry> }
+  // It has at least one letter, and none twice.
+  claim @entries.size > 0 and @entries[0].level == :letter
+  claim has_no_repeats(@entries)
 
 pub data RuleError { line: Int, message: Text }
 
@@ -26,6 +31,8 @@ pub fn Alphabet.parse(text: Str) -> Alphabet {
   (first, rules) = notation.parse_chain(text)
   var entries: List<Entry> = [Entry { letter: first, level: :letter }], seen = Set.of([first])
   for rule in rules {
+    invariant has_no_repeats(entries) and every entry in entries { seen.has(entry.letter) }
+
     if seen.has(rule.letter) {
       fail rule_error(rule, "{written(rule.letter)} is listed twice")
     }
@@ -52,19 +59,11 @@ pub fn Alphabet.with_rules(take self, rules: [Rule]) -> Alphabet {
   alphabet
 }
 
-spec fn letters(entries: [Entry]) -> [Text] { entries.map(entry => entry.letter) }
-
-spec fn others(entries: [Entry], letter: Str) -> [Text] {
-  letters(entries).filter(other => other != letter)
-}
-
 pub fn Alphabet.apply(edit self, rule: Rule) {
   claim if fails { identical(self, old self) }
-  claim fails == (rule.letter == rule.anchor or not letters(old @entries).has(rule.anchor))
-  claim if succeeds { letters(@entries).has(rule.letter) }
-
-  // The letters that the rule doesn't place stay in their order.
-  claim others(@entries, rule.letter) == others(old @entries, rule.letter)
+  claim fails == (rule.letter == rule.anchor or not has_letter(old @entries, rule.anchor))
+  claim if succeeds { is_placed(@entries, rule) }
+  claim keeps_others(old @entries, @entries, rule.letter)
 
   if @find(rule.anchor) is none {
     fail rule_error(rule, "{written(rule.anchor)} isn't in the alphabet yet, so it can't follow &")
@@ -82,43 +81,64 @@ pub fn Alphabet.apply(edit self, rule: Rule) {
 
 // The neighbors of the removed letter differ from each other as much as they did before.
 fn remove_entry(edit entries: List<Entry>, at: Int) {
-  claim letters(entries) == letters(old entries)[..at] + letters(old entries)[at + 1..]
+  proved require 0 <= at < entries.size, has_no_repeats(entries), entries[0].level == :letter
+  claim has_no_repeats(entries) and (entries.is_empty() or entries[0].level == :letter)
+  claim not has_letter(entries, (old entries)[at].letter)
+  claim keeps_others(old entries, entries, (old entries)[at].letter)
 
   removed = entries.remove(at)
   if at < entries.size and removed.level.outranks(entries[at].level) {
     entries[at].level = removed.level
   }
+
+  proof distances.one_more_keeps_others(entries, old entries, at)
 }
 
 // The letter goes next to the anchor's whole group, so `&c < č` puts it after C as well as c.
 fn insert_entry(edit entries: List<Entry>, anchor_at: Int, rule: Rule) {
-  claim letters(entries).has(rule.letter)
-  claim others(entries, rule.letter) == others(old entries, rule.letter)
+  proved require 0 <= anchor_at < entries.size, entries[anchor_at].letter == rule.anchor
+  proved require has_no_repeats(entries),
+    entries[0].level == :letter,
+    not has_letter(entries, rule.letter)
+  claim has_no_repeats(entries) and entries.size > 0 and entries[0].level == :letter
+  claim keeps_others(old entries, entries, rule.letter)
+  claim is_placed(entries, rule)
 
   entry = Entry { letter: rule.letter, level: rule.level, placed_by: rule }
   match rule.side {
     :after => {
       end = group_end(entries, anchor_at, rule.level)
       entries.insert(end, entry)
-      proof inserting_keeps_others(old entries, entries, end, rule.letter)
+      proof distances.one_more_keeps_others(old entries, entries, end)
+      proof distances.placed_after_group(entries, anchor_at, end, rule)
     }
     :before => {
       start = group_start(entries, anchor_at, rule.level)
       entries.insert(start, Entry { ..entry, level: entries[start].level })
       entries[start + 1].level = rule.level
-      proof inserting_keeps_others(old entries, entries, start, rule.letter)
+      proof distances.one_more_keeps_others(old entries, entries, start)
+      proof distances.placed_before_group(entries, anchor_at + 1, start, rule)
     }
   }
 }
 
 // A group is a run of letters whose differences are all weaker than `level`.
 pub fn group_start(entries: [Entry], at: Int, level: Level) -> Int {
+  proved require 0 <= at < entries.size
+  claim 0 <= result <= at and (result == 0 or not level.outranks(entries[result].level))
+  claim every i in result + 1..=at { level.outranks(entries[i].level) }
+
   var start = at
   while start > 0 and level.outranks(entries[start].level) { start -= 1 }
   start
 }
 
 fn group_end(entries: [Entry], at: Int, level: Level) -> Int {
+  proved require 0 <= at < entries.size
+  claim at < result <= entries.size
+  claim result == entries.size or not level.outranks(entries[result].level)
+  claim every i in at + 1..result { level.outranks(entries[i].level) }
+
   var end = at + 1
   while end < entries.size and level.outranks(entries[end].level) { end += 1 }
   end
@@ -129,15 +149,4 @@ pub fn Alphabet.text(self) -> Text {
   var text = written(@entries[0].letter)
   for entry in @entries[1..] { text.add(" {entry.level.sign} {written(entry.letter)}") }
   text
-}
-
-proof fn inserting_keeps_others(shorter: [Entry], longer: [Entry], at: Int, letter: Str) {
-  require 0 <= at <= shorter.size, longer.size == shorter.size + 1, longer[at].letter == letter
-  require every i in 0..shorter.size {
-    shorter[i].letter == longer[if i < at { i } else { i + 1 }].letter
-  }
-
-  claim others(longer, letter) == others(shorter, letter)
-
-  prove letters(longer) == letters(shorter)[..at] + [longer[at].letter] + letters(shorter)[at..]
 }
