@@ -1,7 +1,5 @@
 // An alphabet is a chain of letters, and rules add letters to it or move them.
-import ./distances {
-  distance, gap, has_letter, has_no_repeats, is_placed, keeps_others, position, strength,
-}
+import ./distances { can_apply, follows_rules, has_letter, has_no_repeats, is_placed, keeps_others }
 import ./notation { Level, Rule, written }
 
 // `level` is how the letter differs from the one before it, and is :letter for the first.
@@ -54,8 +52,19 @@ pub fn Alphabet.find(self, letter: Str) -> Int? {
 
 // Applies the rules in order.
 pub fn Alphabet.with_rules(take self, rules: [Rule]) -> Alphabet {
+  claim succeeds == can_apply(old @entries, rules)
+  claim if succeeds { follows_rules(result.entries, old @entries, rules) }
+
   var alphabet = self
-  for rule in rules { alphabet.apply(rule) }
+  for at, rule in rules {
+    invariant can_apply(old @entries, rules[..at])
+    invariant follows_rules(alphabet.entries, old @entries, rules[..at])
+
+    spec was = alphabet.entries
+    alphabet.apply(rule)
+    proof distances.follows_next_rule(was, alphabet.entries, old @entries, rules, at)
+  }
+
   alphabet
 }
 

@@ -70,3 +70,47 @@ pub spec fn keeps_others(was: [Entry], now: [Entry], letter: Str) -> Bool {
     }
   }
 }
+
+// The base has this letter, or one of the rules places it.
+pub spec fn is_defined(base: [Entry], rules: [Rule], letter: Str) -> Bool {
+  has_letter(base, letter) or any rule in rules { rule.letter == letter }
+}
+
+// Each rule's anchor is another letter, which is defined by then.
+pub spec fn can_apply(base: [Entry], rules: [Rule]) -> Bool {
+  every at, rule in rules {
+    rule.letter != rule.anchor and is_defined(base, rules[..at], rule.anchor)
+  }
+}
+
+// The distance between two letters that the rules call for, when they apply in order.
+pub spec fn distance_by_rules(base: [Entry], rules: [Rule], from: Str, to: Str) -> Int {
+  rule = rules.last() else return distance(base, from, to)
+  earlier = rules[..rules.size - 1]
+  if from == to { return 0 }
+  if to == rule.letter {
+    return ruled_distance(rule, distance_by_rules(base, earlier, from, rule.anchor))
+  }
+
+  if from == rule.letter {
+    return -ruled_distance(rule, distance_by_rules(base, earlier, to, rule.anchor))
+  }
+
+  distance_by_rules(base, earlier, from, to)
+}
+
+// The entries are just the letters that the base and the rules define, at the distances they give.
+pub spec fn follows_rules(entries: [Entry], base: [Entry], rules: [Rule]) -> Bool {
+  (every a: Text { has_letter(entries, a) == is_defined(base, rules, a) })
+    and has_ruled_distances(entries, base, rules)
+}
+
+pub spec fn has_ruled_distances(entries: [Entry], base: [Entry], rules: [Rule]) -> Bool {
+  every a: Text {
+    every b: Text {
+      if has_letter(entries, a) and has_letter(entries, b) {
+        distance(entries, a, b) == distance_by_rules(base, rules, a, b)
+      }
+    }
+  }
+}

@@ -146,3 +146,12 @@ pub proof fn placed_before_group(entries: [Entry], anchor_at: Int, at: Int, rule
     }
   }
 }
+
+pub proof fn follows_next_rule(was: [Entry], now: [Entry], base: [Entry], rules: [Rule], at: Int) {
+  require 0 <= at < rules.size, follows_rules(was, base, rules[..at])
+  require has_letter(was, rules[at].anchor), rules[at].anchor != rules[at].letter
+  require is_placed(now, rules[at]), keeps_others(was, now, rules[at].letter)
+  claim follows_rules(now, base, rules[..at + 1])
+
+  prove rules[..at + 1][..at] == rules[..at]
+}
