@@ -4,7 +4,7 @@ import ./notation { Level, Rule, written }
 
 // `level` is how the letter differs from the one before it, and is :letter for the first.
 // `placed_by` is the last rule that placed it, or none if it's where the base alphabet has it.
-pub data Entry { letter: Text, level: Level, placed_by: Rule? = none }
+pub data Entry { letter: Text, level: Level, placed_by: Rule? = none } where not letter.is_empty()
 
 pub type Alphabet { pub readonly entries: List<Entry> }
   // It has at least one letter, and none twice.

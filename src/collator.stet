@@ -1,20 +1,25 @@
 // Splits words into an alphabet's letters, and sorts them.
 import unicode
-import ./alphabet { Alphabet }
+import ./alphabet { Alphabet, Entry }
+import ./distances { has_letter }
 import ./ranks { Rank, comes_before, order_is_consistent, precedes }
+import ./word_order { first_letter_size, letters_of, starts_with_letter }
 
 pub type Collator {
+  pub readonly entries: ProofOnly<List<Entry>>,  // the alphabet that it was made from
   ranks: Map<Text, Rank>,
   sizes: List<Size>,  // the sizes in bytes that letters have, from the shortest to the longest
   letter_count: u32,  // how many ranks the letters use, not counting accents and cases
 }
   claim every letter, _ in @ranks { @sizes.has(letter.size) }
   claim @sizes.is_sorted()
+  claim every letter: Text { @ranks.has(letter) == has_letter(@entries, letter) }
 
 // `position` is the word's place in the list that it came from, counted from 0.
 pub data Word { spelling: Str, position: Int, ranks: List<Rank> }
 
 pub fn Collator.new(alphabet: Alphabet) -> Collator {
+  claim result.entries == alphabet.entries
   claim every entry in alphabet.entries { result.defines(entry.letter) }
   claim every letter, _ in result.ranks { alphabet.entries.any(entry => entry.letter == letter) }
 
@@ -30,7 +35,12 @@ pub fn Collator.new(alphabet: Alphabet) -> Collator {
     ranks[entry.letter] = rank
   }
 
-  Collator { ranks, sizes: distinct_sizes(ranks.keys()), letter_count: rank.letter }
+  Collator {
+    entries: proof_only(alphabet.entries),
+    ranks,
+    sizes: distinct_sizes(ranks.keys()),
+    letter_count: rank.letter,
+  }
 }
 
 fn distinct_sizes(letters: [Text]) -> List<Size> {
@@ -79,12 +89,14 @@ spec fn Collator.is_first_letter(self, text: Str, start: Int, letter: Str) -> Bo
 
 // Splits text that's in NFC into letters. A character that starts no defined letter stands alone.
 pub fn Collator.split(self, text: Str) -> List<Str> {
+  claim result == letters_of(@entries, text)
   claim start_of(result, result.size) == text.size
   claim every letter in result { @is_letter(letter) }
   claim every i in 0..result.size { @is_first_letter(text, start_of(result, i), result[i]) }
 
   var letters = List<Str>(), rest = text
   while not rest.is_empty() {
+    invariant letters + letters_of(@entries, rest) == letters_of(@entries, text)
     invariant start_of(letters, letters.size) + rest.size == text.size
     invariant rest.bytes == text.bytes[text.size - rest.size..]
     invariant every i in 0..letters.size {
@@ -92,6 +104,8 @@ pub fn Collator.split(self, text: Str) -> List<Str> {
     }
 
     size = @longest_match(rest) else rest.first_chars(1).size
+    prove every n in 0..=rest.size { @matches(rest, n) == starts_with_letter(@entries, rest, n) }
+    prove size == first_letter_size(@entries, rest)
     letters.push(rest[..size])
     rest = rest[size..]
   }
