@@ -1,9 +1,15 @@
 // Splits words into an alphabet's letters, and sorts them.
+part proofs/collator
+
 import unicode
 import ./alphabet { Alphabet, Entry }
-import ./distances { has_letter }
+import ./distances { gap, has_letter, position, strength }
+import ./notation { Level }
 import ./ranks { Rank, comes_before, order_is_consistent, precedes }
-import ./word_order { first_letter_size, letters_of, starts_with_letter }
+import ./word_order {
+  code_point, first_letter_size, letters_of, sorting_distance, sorts_before, starts_with_letter,
+  word_letters,
+}
 
 pub type Collator {
   pub readonly entries: ProofOnly<List<Entry>>,  // the alphabet that it was made from
@@ -14,6 +20,11 @@ pub type Collator {
   claim every letter, _ in @ranks { @sizes.has(letter.size) }
   claim @sizes.is_sorted()
   claim every letter: Text { @ranks.has(letter) == has_letter(@entries, letter) }
+  // Two letters' ranks differ just as the letters do in the alphabet.
+  claim every a, from in @ranks {
+    every b, to in @ranks { from.distance_to(to) == sorting_distance(@entries, a, b) }
+  }
+  claim every _, rank in @ranks { rank.letter <= @letter_count }
 
 // `position` is the word's place in the list that it came from, counted from 0.
 pub data Word { spelling: Str, position: Int, ranks: List<Rank> }
@@ -24,7 +35,15 @@ pub fn Collator.new(alphabet: Alphabet) -> Collator {
   claim every letter, _ in result.ranks { alphabet.entries.any(entry => entry.letter == letter) }
 
   var ranks = Map<Text, Rank>(), rank = Rank { letter: 0 }
-  for entry in alphabet.entries {
+  spec var given = List<Rank>()
+  for at, entry in alphabet.entries {
+    invariant given.size == at and (at == 0 or given[at - 1] == rank)
+    invariant follow_signs(given, alphabet.entries)
+    invariant every i in 0..at { ranks.get(alphabet.entries[i].letter) == given[i] }
+    invariant every letter, earlier in ranks {
+      has_letter(alphabet.entries, letter) and earlier.letter <= rank.letter
+    }
+
     rank = match entry.level {
       :letter => Rank { letter: rank.letter + 1 }
       :accent => Rank { letter: rank.letter, accent: rank.accent + 1 }
@@ -33,8 +52,10 @@ pub fn Collator.new(alphabet: Alphabet) -> Collator {
     }
 
     ranks[entry.letter] = rank
+    spec given += [rank]
   }
 
+  proof all_ranks_follow_distance(ranks, given, alphabet.entries)
   Collator {
     entries: proof_only(alphabet.entries),
     ranks,
@@ -113,14 +134,27 @@ pub fn Collator.split(self, text: Str) -> List<Str> {
   letters
 }
 
+spec fn Collator.has_rank(self, letter: Str, rank: Rank) -> Bool {
+  if @ranks.get(letter) is some(defined) { return rank == defined }
+  rank.letter == @letter_count + 1 + code_point(letter) and rank.accent == 0 and rank.case == 0
+}
+
+pub spec fn Collator.has_ranks(self, letters: [Str], ranks: [Rank]) -> Bool {
+  ranks.size == letters.size and every i in 0..ranks.size { @has_rank(letters[i], ranks[i]) }
+}
+
 // A character that isn't in the alphabet comes after all of it, in Unicode order.
 pub fn Collator.rank(self, letter: Str) -> Rank {
+  claim @has_rank(letter, result)
+
   if @ranks.get(letter) is some(rank) { return rank }
   (c, _) = letter.bytes.decode_char(0) else panic("a letter isn't empty")
   Rank { letter: @letter_count + 1 + u32(Int(c)) }
 }
 
 pub fn Collator.word_ranks(self, spelling: Str) -> List<Rank> {
+  claim @has_ranks(word_letters(@entries, spelling), result)
+
   text = unicode.nfc(spelling)
   @split(text).map(letter => @rank(letter))
 }
@@ -135,12 +169,24 @@ pub spec fn is_in_order(words: [Word]) -> Bool {
   }
 }
 
+// The same, judged by the alphabet and the spellings alone.
+pub spec fn is_alphabetical(entries: [Entry], words: [Word]) -> Bool {
+  every j in 0..words.size {
+    every i in 0..j {
+      not sorts_before(entries, words[j].spelling, words[i].spelling)
+        and (sorts_before(entries, words[i].spelling, words[j].spelling)
+          or words[i].position < words[j].position)
+    }
+  }
+}
+
 pub fn Collator.sort(self, spellings: [Str]) -> List<Word> {
   from spellings
   claim is_permutation(result.map(word => word.spelling), spellings)
   claim every word in result { word.spelling == spellings[word.position] }
   claim every word in result { word.ranks == @word_ranks(word.spelling) }
   claim is_in_order(result)
+  claim is_alphabetical(@entries, result)
 
   var words = List<Word>()
   for position, spelling in spellings {
@@ -148,6 +194,7 @@ pub fn Collator.sort(self, spellings: [Str]) -> List<Word> {
   }
 
   sort_words(edit words)
+  proof ranked_words_are_alphabetical(self, words)
   words
 }
 
@@ -165,23 +212,6 @@ fn sort_words(edit words: List<Word>) {
     }
   } by {
     tied_items_kept_order(words, old words, i, j, (a, b) => precedes(a.ranks, b.ranks))
-  }
-}
-
-proof fn words_can_be_sorted(words: [Word]) {
-  claim is_strict_weak_order(words, (a, b) => comes_before(a.ranks, b.ranks))
-
-  prove every a in words {
-    every b in words {
-      every c in words {
-        not (comes_before(a.ranks, b.ranks) and comes_before(b.ranks, a.ranks))
-          and (not comes_before(a.ranks, c.ranks)
-            or comes_before(a.ranks, b.ranks)
-            or comes_before(b.ranks, c.ranks))
-      }
-    }
-  } by {
-    order_is_consistent(a.ranks, b.ranks, c.ranks)
   }
 }
 

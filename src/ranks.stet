@@ -1,4 +1,5 @@
 // Compares two words, given as the ranks of their letters.
+import ./distances { strength }
 import ./notation { Level }
 
 // Where a letter sorts: among the letters, among that letter's accents, and among that accent's
@@ -12,6 +13,21 @@ pub fn Rank.at_level(self, level: Level) -> u32 {
     :case => @case
     :same => 0
   }
+}
+
+// The strength of the strongest level at which the ranks differ, which is negative if `other` is
+// lower.
+pub spec fn Rank.distance_to(self, other: Rank) -> Int {
+  level: Level = if @letter != other.letter {
+    :letter
+  } else if @accent != other.accent {
+    :accent
+  } else {
+    :case
+  }
+
+  if self == other { return 0 }
+  if @at_level(level) < other.at_level(level) { strength(level) } else { -strength(level) }
 }
 
 // `at` counts letters from 0. If one word is the start of the other, it's the shorter one's size.

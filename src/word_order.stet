@@ -1,7 +1,9 @@
 // The order that an alphabet gives to words, in the terms that claims use. It knows nothing of
 // ranks, and none of it is ever run.
+import unicode
 import ./alphabet { Entry }
-import ./distances { has_letter }
+import ./distances { distance, has_letter, strength }
+import ./notation { Level }
 
 // The text's first `size` bytes are a letter of the alphabet.
 pub spec fn starts_with_letter(entries: [Entry], text: Str, size: Int) -> Bool {
@@ -33,4 +35,59 @@ pub spec fn letters_of(entries: [Entry], text: Str) -> [Str] {
   if text.is_empty() { return [] }
   size = first_letter_size(entries, text)
   [text[..size]] + letters_of(entries, text[size..])
+}
+
+pub spec fn code_point(character: Str) -> Int { utf8_chars(character).first() else 0 }
+
+// The distance between two letters of a word. Those that are joined by = sort the same, and a
+// character that isn't in the alphabet is a letter of its own after all of it, in Unicode order.
+pub spec fn sorting_distance(entries: [Entry], from: Str, to: Str) -> Int {
+  if has_letter(entries, from) and has_letter(entries, to) {
+    apart = distance(entries, from, to)
+    return if -strength(:same) <= apart <= strength(:same) { 0 } else { apart }
+  }
+
+  if has_letter(entries, from) { return strength(:letter) }
+  if has_letter(entries, to) or code_point(to) < code_point(from) { return -strength(:letter) }
+  if code_point(from) < code_point(to) { strength(:letter) } else { 0 }
+}
+
+// The words' first `count` letters have no difference at this level, or at a stronger one.
+pub spec fn match_up_to(entries: [Entry], a: [Str], b: [Str], level: Level, count: Int) -> Bool {
+  0 <= count <= min(a.size, b.size) and every i in 0..count {
+    -strength(level) < sorting_distance(entries, a[i], b[i]) < strength(level)
+  }
+}
+
+// The words match before `at`, and there `a` ends or has the earlier letter.
+pub spec fn leads_at(entries: [Entry], a: [Str], b: [Str], level: Level, at: Int) -> Bool {
+  match_up_to(entries, a, b, level, at)
+    and at < b.size
+    and (at == a.size or sorting_distance(entries, a[at], b[at]) == strength(level))
+}
+
+pub spec fn leads(entries: [Entry], a: [Str], b: [Str], level: Level) -> Bool {
+  any at in 0..b.size { leads_at(entries, a, b, level, at) }
+}
+
+pub spec fn match_fully(entries: [Entry], a: [Str], b: [Str], level: Level) -> Bool {
+  a.size == b.size and match_up_to(entries, a, b, level, a.size)
+}
+
+// A letter difference anywhere outranks accent differences, which outrank case.
+pub spec fn goes_before(entries: [Entry], a: [Str], b: [Str]) -> Bool {
+  opaque
+
+  leads(entries, a, b, :letter)
+    or (match_fully(entries, a, b, :letter) and leads(entries, a, b, :accent))
+    or (match_fully(entries, a, b, :accent) and leads(entries, a, b, :case))
+}
+
+// A word's letters, however its accents were typed.
+pub spec fn word_letters(entries: [Entry], spelling: Str) -> [Str] {
+  letters_of(entries, unicode.nfc(spelling))
+}
+
+pub spec fn sorts_before(entries: [Entry], a: Str, b: Str) -> Bool {
+  goes_before(entries, word_letters(entries, a), word_letters(entries, b))
 }
