@@ -1,7 +1,7 @@
 // Works back from an alphabet to rules that give it, with no letter placed twice.
 import ./alphabet { Alphabet, Entry, group_start }
 import ./increasing { longest_increasing }
-import ./notation { Level, Rule, written }
+import ./notation { Level, Rule }
 
 // Returns rules that turn the base into the target, which has all of the base's letters.
 pub fn consolidate(base: Alphabet, target: Alphabet) -> Text {
@@ -17,27 +17,30 @@ fn gives(base: Alphabet, text: Str, target: Alphabet) -> Bool {
 
 // Writes a chain for each run of the target's letters that aren't already in place in the source.
 pub fn changes(source: Alphabet, target: Alphabet) -> Text {
+  notation.write_rules(placing_rules(source, target))
+}
+
+// Returns a rule for each of those letters, in the target's order.
+pub fn placing_rules(source: Alphabet, target: Alphabet) -> List<Rule> {
   entries = target.entries
-  var text = "", start = 0
+  var rules = List<Rule>(), start = 0
   for end in letters_in_place(source, target) + [entries.size] {
-    if start < end {
-      text.add(first_rule(source, entries, start, end).text())
-      for entry in entries[start + 1..end] {
-        text.add(" {entry.level.sign} {written(entry.letter)}")
-      }
-
-      text.push('\n')
-    }
-
+    for at in start..end { rules.push(rule_in_run(source, entries, start, end, at)) }
     start = end + 1
   }
 
-  text
+  rules
 }
 
-// Returns the rule that begins the run `entries[start..end]`.
-fn first_rule(source: Alphabet, entries: [Entry], start: Int, end: Int) -> Rule {
-  Entry { letter, level, .. } = entries[start]
+// Returns the rule for the letter at `at`, which is in the run `entries[start..end]`.
+fn rule_in_run(source: Alphabet, entries: [Entry], start: Int, end: Int, at: Int) -> Rule {
+  proved require start <= at < end
+
+  Entry { letter, level, .. } = entries[at]
+  if at > start {
+    return Rule { anchor: entries[at - 1].letter, level, letter }
+  }
+
   if start > 0 {
     // This writes `&c < č`, as people do, where `&C < č` would have the same effect.
     return Rule { anchor: entries[group_start(entries, start - 1, level)].letter, level, letter }

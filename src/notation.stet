@@ -185,3 +185,19 @@ pub fn Rule.reset_text(self) -> Text {
 }
 
 pub fn Rule.text(self) -> Text { "{@reset_text()} {@level.sign} {written(@letter)}" }
+
+// Writes a chain on each line. A rule that's anchored at the letter before it continues the chain.
+pub fn write_rules(rules: [Rule]) -> Text {
+  var text = ""
+  for at, rule in rules {
+    if at > 0 and rule.side == :after and rule.anchor == rules[at - 1].letter {
+      text.add(" {rule.level.sign} {written(rule.letter)}")
+    } else {
+      if at > 0 { text.push('\n') }
+      text.add(rule.text())
+    }
+  }
+
+  if not rules.is_empty() { text.push('\n') }
+  text
+}

@@ -1,3 +1,5 @@
+import ./model { Model, Step }
+
 fn read_back(text: Str) -> List<Text> { parse_rules(text).map(rule => rule.text()) }
 
 fn problem(text: Str) -> Text {
@@ -47,6 +49,17 @@ test "any letter reads back as it was written" (text: Text) {
   letter = unicode.nfc(text + each("a", " ", "'", "\\", "\u{301}", "\n", "\u{feff}", "\u{e0001}"))
   rule = Rule { anchor: letter, level: :letter, letter }
   expect parse_rules(rule.text()) == [rule]
+}
+
+test "rules are written in chains" {
+  text = "&c < č <<< Č\n&[before 1]Č < x = y\n&c << z\n"
+  expect write_rules(parse_rules(text)) == text
+  expect write_rules([]) == ""
+}
+
+test "any rules read back as they were written" (steps: List<Step>) {
+  rules = parse_rules(Model(steps).rules).map(rule => Rule { ..rule, line: 1 })
+  expect parse_rules(write_rules(rules)).map(rule => Rule { ..rule, line: 1 }) == rules
 }
 
 test "any text is read or refused" (pieces: List<u8>) {
