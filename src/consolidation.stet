@@ -1,5 +1,11 @@
 // Works back from an alphabet to rules that give it, with no letter placed twice.
+part proofs/consolidation
+
 import ./alphabet { Alphabet, Entry, group_start }
+import ./distances {
+  can_apply, distance, distance_by_rules, gap, has_letter, has_ruled_distances, is_defined,
+  position, strength,
+}
 import ./increasing { longest_increasing }
 import ./notation { Level, Rule }
 
@@ -22,19 +28,41 @@ pub fn changes(source: Alphabet, target: Alphabet) -> Text {
 
 // Returns a rule for each of those letters, in the target's order.
 pub fn placing_rules(source: Alphabet, target: Alphabet) -> List<Rule> {
+  claim can_apply(source.entries, result)
+  claim every entry in target.entries { is_defined(source.entries, result, entry.letter) }
+  claim has_ruled_distances(target.entries, source.entries, result)
+
+  // They place only the target's letters, and none twice.
+  claim every rule in result { has_letter(target.entries, rule.letter) }
+  claim result.all_distinct(rule => rule.letter)
+
   entries = target.entries
+  in_place = letters_in_place(source, target)
+  spec kept = in_place
   var rules = List<Rule>(), start = 0
-  for end in letters_in_place(source, target) + [entries.size] {
-    for at in start..end { rules.push(rule_in_run(source, entries, start, end, at)) }
+  for run, end in in_place + [entries.size] {
+    invariant start == if run > kept.size { entries.size + 1 } else { run_start(kept, run) }
+    invariant settles(source, target, kept, rules, start)
+
+    for at in start..end {
+      invariant settles(source, target, kept, rules, at)
+
+      rule = rule_in_run(source, entries, start, end, at)
+      proof rule_settles_its_letter(source, target, kept, rules, rule, run, at)
+      rules.push(rule)
+    }
+
     start = end + 1
   }
 
+  proof all_are_settled(source, target, kept, rules)
   rules
 }
 
 // Returns the rule for the letter at `at`, which is in the run `entries[start..end]`.
 fn rule_in_run(source: Alphabet, entries: [Entry], start: Int, end: Int, at: Int) -> Rule {
-  proved require start <= at < end
+  proved require 0 <= start <= at < end <= entries.size
+  claim is_rule_for(source.entries, entries, end, at, result)
 
   Entry { letter, level, .. } = entries[at]
   if at > start {
@@ -56,17 +84,45 @@ data Shared { in_source: Int, in_target: Int }
 
 // Returns the positions in the target of the letters that need no rule.
 fn letters_in_place(source: Alphabet, target: Alphabet) -> List<Int> {
+  claim can_all_stay(source, target, result)
+
   var common = List<Shared>()
   for in_target, entry in target.entries {
+    invariant every letter in common {
+      is_shared(source, target, letter) and letter.in_target < in_target
+    }
+
+    invariant every j in 0..common.size {
+      every i in 0..j { common[i].in_target < common[j].in_target }
+    }
+
+    invariant if in_target > 0 and start_alike(source, target) {
+      common.size > 0 and common[0].in_target == 0
+    }
+
     if source.find(entry.letter) is some(in_source) { common.push(Shared { in_source, in_target }) }
   }
 
   var kept = List<Shared>()
-  for at in longest_increasing(common.map(letter => letter.in_source)) {
+  in_order = longest_increasing(common.map(letter => letter.in_source))
+  proof shared_first_letter_is_chosen(source, target, common, in_order)
+  for done, at in in_order {
+    invariant every letter in kept { is_shared(source, target, letter) }
+    invariant every letter in kept {
+      every n in done..in_order.size {
+        letter.in_source < common[in_order[n]].in_source
+          and letter.in_target < common[in_order[n]].in_target
+      }
+    }
+
+    invariant is_chain(source, target, kept)
+    invariant if done > 0 and start_alike(source, target) { kept.size > 0 }
+
     letter = common[at]
     if can_stay(source, target, kept.last(), letter) { kept.push(letter) }
   }
 
+  proof chain_can_stay(source, target, kept)
   kept.map(letter => letter.in_target)
 }
 
@@ -74,15 +130,35 @@ fn letters_in_place(source: Alphabet, target: Alphabet) -> List<Int> {
 // can stay only if that difference is also its difference from the last letter that stayed, in both
 // alphabets.
 fn can_stay(source: Alphabet, target: Alphabet, last_kept: Shared?, letter: Shared) -> Bool {
+  proved require is_shared(source, target, letter)
+  proved require if last_kept is some(last) {
+    is_shared(source, target, last)
+      and last.in_source < letter.in_source
+      and last.in_target < letter.in_target
+  }
+
+  claim result
+    == if last_kept is some(last) {
+      is_link(source, target, last, letter)
+    } else {
+      target.entries[letter.in_target].level == :letter
+    }
+
   level = target.entries[letter.in_target].level
   last = last_kept else return level == :letter
-  level == strongest(source.entries[last.in_source + 1..=letter.in_source])
-    and level == strongest(target.entries[last.in_target + 1..=letter.in_target])
+  level == strongest(source.entries, last.in_source, letter.in_source)
+    and level == strongest(target.entries, last.in_target, letter.in_target)
 }
 
-fn strongest(entries: [Entry]) -> Level {
+// Returns the strongest sign between a letter and a later one.
+fn strongest(entries: [Entry], from: Int, to: Int) -> Level {
+  proved require 0 <= from < to < entries.size
+  claim strength(result) == gap(entries, from, to)
+
   var level = Level.same
-  for entry in entries {
+  for done, entry in entries[from + 1..=to] {
+    invariant strength(level) == max(gap(entries, from, from + done), strength(:same))
+
     if entry.level.outranks(level) { level = entry.level }
   }
 

@@ -1,0 +1,260 @@
+// Why the placing rules give the target. The letters that are kept start at the target's distances
+// from each other. Each rule then settles one more letter at the right distance from all that are
+// settled, and no later rule names it. It doesn't matter where the others are meanwhile.
+part of consolidation
+
+spec fn start_alike(source: Alphabet, target: Alphabet) -> Bool {
+  source.entries.first()?.letter == target.entries.first()?.letter
+}
+
+spec fn is_shared(source: Alphabet, target: Alphabet, letter: Shared) -> Bool {
+  0 <= letter.in_target < target.entries.size
+    and 0 <= letter.in_source
+    and letter.in_source == position(source.entries, target.entries[letter.in_target].letter)
+}
+
+// In both alphabets, `next` follows `last` by the sign that the target has just before it.
+spec fn is_link(source: Alphabet, target: Alphabet, last: Shared, next: Shared) -> Bool {
+  target.entries.get(next.in_target) is some(entry)
+    and gap(source.entries, last.in_source, next.in_source) == strength(entry.level)
+    and gap(target.entries, last.in_target, next.in_target) == strength(entry.level)
+}
+
+spec fn is_chain(source: Alphabet, target: Alphabet, kept: [Shared]) -> Bool {
+  (kept.size == 0 or target.entries.get(kept[0].in_target)?.level == Level.letter)
+    and every n in 1..kept.size { is_link(source, target, kept[n - 1], kept[n]) }
+}
+
+// The run of letters that need rules, between two that are kept.
+spec fn run_start(kept: [Int], run: Int) -> Int { (kept.get(run - 1) else -1) + 1 }
+
+spec fn can_all_stay(source: Alphabet, target: Alphabet, kept: [Int]) -> Bool {
+  entries = target.entries
+  (every at in kept {
+    0 <= at < entries.size and has_letter(source.entries, entries[at].letter)
+  })
+    and (every j in 0..kept.size {
+      every i in 0..j { kept[i] < kept[j] }
+    })
+    and (every i in kept {
+      every j in kept {
+        distance(source.entries, entries[i].letter, entries[j].letter)
+          == distance(entries, entries[i].letter, entries[j].letter)
+      }
+    })
+    and (every run, end in kept {
+      every at in run_start(kept, run)..end { not entries[at].level.outranks(entries[end].level) }
+    })
+    and (kept.size > 0 or not start_alike(source, target))
+}
+
+proof fn shared_first_letter_is_chosen(
+  source: Alphabet,
+  target: Alphabet,
+  common: [Shared],
+  in_order: [Int],
+) {
+  require every letter in common { is_shared(source, target, letter) }
+  require every j in 0..common.size {
+    every i in 0..j { common[i].in_target < common[j].in_target }
+  }
+
+  require if start_alike(source, target) { common.size > 0 and common[0].in_target == 0 }
+  require increasing.is_increasing(common.map(letter => letter.in_source), in_order)
+  require common.size == 0
+    or increasing.cannot_add(common.map(letter => letter.in_source), in_order, 0)
+  claim if start_alike(source, target) { in_order.size > 0 and in_order[0] == 0 }
+}
+
+proof fn chain_keeps_gaps(source: Alphabet, target: Alphabet, kept: [Shared], i: Int, j: Int) {
+  require is_chain(source, target, kept), 0 <= i <= j < kept.size
+  require every letter in kept { is_shared(source, target, letter) }
+  claim i == j or (kept[i].in_source < kept[j].in_source and kept[i].in_target < kept[j].in_target)
+  claim gap(source.entries, kept[i].in_source, kept[j].in_source)
+    == gap(target.entries, kept[i].in_target, kept[j].in_target)
+  decreases j
+
+  if i < j {
+    chain_keeps_gaps(source, target, kept, i, j - 1)
+    prove is_link(source, target, kept[j - 1], kept[j])
+    distances.gaps_join(source.entries, kept[i].in_source, kept[j - 1].in_source, kept[j].in_source)
+    distances.gaps_join(target.entries, kept[i].in_target, kept[j - 1].in_target, kept[j].in_target)
+  }
+}
+
+proof fn chain_can_stay(source: Alphabet, target: Alphabet, chain: [Shared]) {
+  require is_chain(source, target, chain),
+    every letter in chain { is_shared(source, target, letter) }
+  require chain.size > 0 or not start_alike(source, target)
+  claim can_all_stay(source, target, chain.map(letter => letter.in_target))
+
+  entries = target.entries
+  kept = chain.map(letter => letter.in_target)
+  prove every j in 0..kept.size {
+    every i in 0..j { kept[i] < kept[j] }
+  } by {
+    chain_keeps_gaps(source, target, chain, i, j)
+  }
+
+  prove every i in 0..kept.size {
+    every j in 0..kept.size {
+      distance(source.entries, entries[kept[i]].letter, entries[kept[j]].letter)
+        == distance(entries, entries[kept[i]].letter, entries[kept[j]].letter)
+    }
+  } by {
+    chain_keeps_gaps(source, target, chain, min(i, j), max(i, j))
+    prove position(entries, entries[kept[i]].letter) == kept[i]
+    prove position(entries, entries[kept[j]].letter) == kept[j]
+  }
+
+  prove every run, end in kept {
+    every at in run_start(kept, run)..end { not entries[at].level.outranks(entries[end].level) }
+  } by {
+    if run > 0 {
+      prove is_link(source, target, chain[run - 1], chain[run])
+      distances.gaps_join(entries, kept[run - 1], at, end)
+    }
+  }
+}
+
+// The letters before `count` are settled, and so are those that are kept.
+spec fn is_settled(target: Alphabet, kept: [Int], count: Int, at: Int) -> Bool {
+  0 <= at < target.entries.size and (at < count or kept.has(at))
+}
+
+// The rules give the settled letters the distances that the target has between them.
+spec fn settles(
+  source: Alphabet,
+  target: Alphabet,
+  kept: [Int],
+  rules: [Rule],
+  count: Int,
+) -> Bool {
+  entries = target.entries
+  can_apply(source.entries, rules)
+    and rules.all_distinct(rule => rule.letter)
+    and (every rule in rules { 0 <= position(entries, rule.letter) < count })
+    and (every i, entry in entries {
+      if is_settled(target, kept, count, i) { is_defined(source.entries, rules, entry.letter) }
+    })
+    and every i, from in entries {
+      every j, to in entries {
+        if is_settled(target, kept, count, i) and is_settled(target, kept, count, j) {
+          distance_by_rules(source.entries, rules, from.letter, to.letter)
+            == distance(entries, from.letter, to.letter)
+        }
+      }
+    }
+}
+
+// The rule puts the letter after the group before it. The very first letter goes before the first
+// that's kept, which is at `end`, or if there's none, before all of the source.
+spec fn is_rule_for(source: [Entry], entries: [Entry], end: Int, at: Int, rule: Rule) -> Bool {
+  entry = entries.get(at) else return false
+  if rule.letter != entry.letter or rule.level != entry.level { return false }
+  if at == 0 {
+    return rule.side == :before and (entries.get(end) else source.first())?.letter == rule.anchor
+  }
+
+  rule.side == :after and any anchor in 0..at {
+    entries[anchor].letter == rule.anchor
+      and every i in anchor + 1..at { rule.level.outranks(entries[i].level) }
+  }
+}
+
+// The target itself obeys the rule, as far as the settled letters can tell.
+proof fn target_obeys_rule(
+  source: Alphabet,
+  target: Alphabet,
+  kept: [Int],
+  rule: Rule,
+  run: Int,
+  at: Int,
+  other: Int,
+) {
+  require can_all_stay(source, target, kept), 0 <= run <= kept.size
+  require run_start(kept, run) <= at < (kept.get(run) else target.entries.size)
+  require is_rule_for(
+    source.entries,
+    target.entries,
+    kept.get(run) else target.entries.size,
+    at,
+    rule,
+  )
+  require is_settled(target, kept, at, other)
+  claim other != at
+  claim distance(target.entries, target.entries[other].letter, rule.letter)
+    == distances.ruled_distance(
+      rule,
+      distance(target.entries, target.entries[other].letter, rule.anchor),
+    )
+  claim is_settled(target, kept, at, position(target.entries, rule.anchor))
+
+  entries = target.entries
+  end = kept.get(run) else entries.size
+  anchor = position(entries, rule.anchor)
+  prove position(entries, rule.letter) == at and position(entries, entries[other].letter) == other
+  prove other < at or end <= other
+  if end <= other {
+    prove not entries[at].level.outranks(entries[end].level)
+    prove gap(entries, at, end) >= strength(rule.level)
+    distances.gaps_join(entries, at, end, other)
+  }
+
+  if at == 0 {
+    prove anchor == end
+  } else {
+    prove 0 <= anchor < at
+    distances.gap_is_weaker(entries, anchor, at - 1, rule.level)
+    prove gap(entries, anchor, at) == strength(rule.level)
+    distances.gaps_join(entries, other, anchor, at)
+    distances.gaps_join(entries, anchor, other, at - 1)
+    distances.gaps_join(entries, anchor, other, at)
+    distances.gaps_join(entries, anchor, at, other)
+  }
+}
+
+proof fn rule_settles_its_letter(
+  source: Alphabet,
+  target: Alphabet,
+  kept: [Int],
+  rules: [Rule],
+  rule: Rule,
+  run: Int,
+  at: Int,
+) {
+  require can_all_stay(source, target, kept), 0 <= run <= kept.size
+  require run_start(kept, run) <= at < (kept.get(run) else target.entries.size)
+  require is_rule_for(
+    source.entries,
+    target.entries,
+    kept.get(run) else target.entries.size,
+    at,
+    rule,
+  )
+  require settles(source, target, kept, rules, at)
+  claim settles(source, target, kept, rules + [rule], at + 1)
+
+  entries = target.entries
+  more = rules + [rule]
+  prove more[..more.size - 1] == rules
+  prove position(entries, rule.letter) == at
+  prove rule.letter != rule.anchor and is_defined(source.entries, rules, rule.anchor)
+  prove can_apply(source.entries, more)
+  prove every i, from in entries {
+    every j, to in entries {
+      if is_settled(target, kept, at + 1, i) and is_settled(target, kept, at + 1, j) {
+        distance_by_rules(source.entries, more, from.letter, to.letter)
+          == distance(entries, from.letter, to.letter)
+      }
+    }
+  } by {
+    if i != at { target_obeys_rule(source, target, kept, rule, run, at, i) }
+    if j != at { target_obeys_rule(source, target, kept, rule, run, at, j) }
+  }
+}
+
+proof fn all_are_settled(source: Alphabet, target: Alphabet, kept: [Int], rules: [Rule]) {
+  require settles(source, target, kept, rules, target.entries.size + 1)
+  claim has_ruled_distances(target.entries, source.entries, rules)
+}
