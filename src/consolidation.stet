@@ -1,16 +1,22 @@
 // Works back from an alphabet to rules that give it, with no letter placed twice.
 part proofs/consolidation
 
+import unicode
 import ./alphabet { Alphabet, Entry, group_start }
 import ./distances {
-  can_apply, distance, distance_by_rules, gap, has_letter, has_ruled_distances, is_defined,
-  position, strength,
+  can_apply, distance, distance_by_rules, gap, has_all_letters, has_letter, has_ruled_distances,
+  is_defined, position, strength,
 }
 import ./increasing { longest_increasing }
 import ./notation { Level, Rule }
+import ./word_order { sorts_before, word_letters }
 
-// Returns rules that turn the base into the target, which has all of the base's letters.
+// Returns rules that turn the base into the target. The rules are proved right, but writing and
+// reading them isn't, so the text is read back on every call.
 pub fn consolidate(base: Alphabet, target: Alphabet) -> Text {
+  proved require has_all_letters(target.entries, base.entries)
+  claim gives(base, result, target)
+
   text = changes(base, target)
   if not gives(base, text, target) { panic("the consolidated rules give another order") }
   text
@@ -18,7 +24,29 @@ pub fn consolidate(base: Alphabet, target: Alphabet) -> Text {
 
 fn gives(base: Alphabet, text: Str, target: Alphabet) -> Bool {
   rebuilt = base.with_rules(notation.parse_rules(text)) catch _ { return false }
-  rebuilt.text() == target.text()
+  rebuilt.entries.map(entry => (entry.letter[..], entry.level))
+    == target.entries.map(entry => (entry.letter[..], entry.level))
+}
+
+// The base never refuses the consolidated rules, and they order any two words as the target does.
+pub proof fn consolidated_rules_give_the_same_order(base: Alphabet, target: Alphabet) {
+  require has_all_letters(target.entries, base.entries)
+  claim if placing_rules(base, target) returns rules {
+    can_apply(base.entries, rules)
+      and if base.with_rules(rules) returns rebuilt { sort_alike(rebuilt.entries, target.entries) }
+  }
+
+  if placing_rules(base, target) returns rules {
+    if base.with_rules(rules) returns rebuilt {
+      same_rules_sort_alike(rebuilt.entries, target.entries, base.entries, rules)
+    }
+  }
+}
+
+pub spec fn sort_alike(one: [Entry], other: [Entry]) -> Bool {
+  every a: Text {
+    every b: Text { sorts_before(one, a, b) == sorts_before(other, a, b) }
+  }
 }
 
 // Writes a chain for each run of the target's letters that aren't already in place in the source.

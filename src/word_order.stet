@@ -1,5 +1,7 @@
 // The order that an alphabet gives to words, in the terms that claims use. It knows nothing of
 // ranks, and none of it is ever run.
+part proofs/word_order
+
 import unicode
 import ./alphabet { Entry }
 import ./distances { distance, has_letter, strength }

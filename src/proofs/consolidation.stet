@@ -258,3 +258,18 @@ proof fn all_are_settled(source: Alphabet, target: Alphabet, kept: [Int], rules:
   require settles(source, target, kept, rules, target.entries.size + 1)
   claim has_ruled_distances(target.entries, source.entries, rules)
 }
+
+proof fn same_rules_sort_alike(one: [Entry], other: [Entry], base: [Entry], rules: [Rule]) {
+  require distances.follows_rules(one, base, rules), distances.follows_rules(other, base, rules)
+  claim sort_alike(one, other)
+
+  prove every word: Text { word_letters(one, word) == word_letters(other, word) } by {
+    word_order.splits_alike(one, other, unicode.nfc(word))
+  }
+
+  prove every a: Text {
+    every b: Text { sorts_before(one, a, b) == sorts_before(other, a, b) }
+  } by {
+    word_order.orders_alike(one, other, word_letters(one, a), word_letters(one, b))
+  }
+}
