@@ -2,7 +2,7 @@
 // the words with a changed letter are said to move, and the others to stay.
 import unicode
 import ./alphabet { Alphabet }
-import ./collator { Collator }
+import ./collator { Collator, Word }
 import ./consolidation { changed_letters }
 import ./increasing { longest_increasing }
 
@@ -12,9 +12,23 @@ pub type Change = stays | now_after(Str) | now_before(Str)
 // `old_place` is the word's place in the old order, counted from 0.
 pub data Placed { spelling: Str, old_place: Int, change: Change }
 
+// The words are in the new order, and each one's old place has that same line of the list.
+pub spec fn has_places(words: [Placed], old_order: [Word], new_order: [Word]) -> Bool {
+  words.size == new_order.size and every place, word in words {
+    word.spelling == new_order[place].spelling
+      and 0 <= word.old_place < old_order.size
+      and old_order[word.old_place].position == new_order[place].position
+  }
+}
+
 // Returns every word, in the new order.
 pub fn compare(old_alphabet: Alphabet, new_alphabet: Alphabet, spellings: [Str]) -> List<Placed> {
   claim result.size == spellings.size
+  claim has_places(
+    result,
+    Collator(old_alphabet).sort(spellings),
+    Collator(new_alphabet).sort(spellings),
+  )
 
   // No word that's said to stay has passed another.
   claim every j in 0..result.size {
@@ -26,8 +40,7 @@ pub fn compare(old_alphabet: Alphabet, new_alphabet: Alphabet, spellings: [Str])
   }
 
   collators = [Collator(old_alphabet), Collator(new_alphabet)]
-  var old_places = List.filled(spellings.size, 0)
-  for place, word in collators[0].sort(spellings) { old_places[word.position] = place }
+  old_places = places_by_position(collators[0].sort(spellings))
   var words = collators[1].sort(spellings).map(word => Placed {
     spelling: word.spelling,
     old_place: old_places[word.position],
@@ -38,6 +51,26 @@ pub fn compare(old_alphabet: Alphabet, new_alphabet: Alphabet, spellings: [Str])
   is_affected = words.map(word => has_any_letter(collators, word.spelling, changed))
   mark_moves(edit words, staying(words.map(word => word.old_place), is_affected))
   words
+}
+
+// Returns where each line of the list has gone in its sorted order.
+fn places_by_position(order: [Word]) -> List<Int> {
+  proved require order.all_distinct(word => word.position)
+  proved require every word in order { 0 <= word.position < order.size }
+  claim result.size == order.size
+  claim every position, place in result {
+    0 <= place < order.size and order[place].position == position
+  }
+
+  proof pigeonhole_in_range(order, word => word.position, 0, order.size)
+  var places = List.filled(order.size, 0)
+  for place, word in order {
+    invariant every i in 0..place { places[order[i].position] == i }
+
+    places[word.position] = place
+  }
+
+  places
 }
 
 fn has_any_letter(collators: [Collator], spelling: Str, letters: Set<Text>) -> Bool {
@@ -84,6 +117,7 @@ fn mark_moves(edit words: List<Placed>, staying_places: [Int]) {
   claim words.size == (old words).size
   claim every at in 0..words.size {
     words[at].old_place == (old words)[at].old_place
+      and words[at].spelling == (old words)[at].spelling
       and (words[at].change is not :stays or staying_places.has(at))
   }
 
