@@ -183,7 +183,8 @@ pub spec fn is_alphabetical(entries: [Entry], words: [Word]) -> Bool {
 pub fn Collator.sort(self, spellings: [Str]) -> List<Word> {
   from spellings
   claim is_permutation(result.map(word => word.spelling), spellings)
-  claim result.all_distinct(word => word.position)
+  claim result.size == spellings.size and result.all_distinct(word => word.position)
+  claim every word in result { 0 <= word.position < spellings.size }
   claim every word in result { word.spelling == spellings[word.position] }
   claim every word in result { word.ranks == @word_ranks(word.spelling) }
   claim is_in_order(result)

@@ -9,7 +9,7 @@ import ./distances {
 }
 import ./increasing { longest_increasing }
 import ./notation { Level, Rule }
-import ./word_order { sorts_before, word_letters }
+import ./word_order { agree_except, sorts_before, word_letters }
 
 // Returns rules that turn the base into the target. The rules are proved right, but writing and
 // reading them isn't, so the text is read back on every call.
@@ -195,6 +195,12 @@ fn strongest(entries: [Entry], from: Int, to: Int) -> Level {
 
 // Returns the letters that `changes` places, and those that only the source has.
 pub fn changed_letters(source: Alphabet, target: Alphabet) -> Set<Text> {
-  in_place = Set.of(letters_in_place(source, target).map(at => target.entries[at].letter))
-  Set.of((source.entries + target.entries).map(entry => entry.letter)).difference(in_place)
+  claim agree_except(source.entries, target.entries, result)
+
+  kept = letters_in_place(source, target)
+  in_place = Set.of(kept.map(at => target.entries[at].letter))
+  changed =
+    Set.of((source.entries + target.entries).map(entry => entry.letter)).difference(in_place)
+  proof kept_letters_agree(source, target, kept, changed)
+  changed
 }

@@ -1,10 +1,13 @@
 // Finds the words that move between two orders. One word's move shifts all those that it passes, so
 // the words with a changed letter are said to move, and the others to stay.
+part proofs/moves
+
 import unicode
 import ./alphabet { Alphabet }
 import ./collator { Collator, Word }
 import ./consolidation { changed_letters }
-import ./increasing { longest_increasing }
+import ./increasing { cannot_add, is_increasing, longest_increasing }
+import ./word_order { uses_any, word_letters }
 
 // A word that moves names a word that stays, and that used to be on its other side.
 pub type Change = stays | now_after(Str) | now_before(Str)
@@ -19,6 +22,30 @@ pub spec fn has_places(words: [Placed], old_order: [Word], new_order: [Word]) ->
       and 0 <= word.old_place < old_order.size
       and old_order[word.old_place].position == new_order[place].position
   }
+}
+
+// If the word at `place` is said to move, it has really passed the word that it names, which stays.
+pub spec fn is_truthful(words: [Placed], place: Int) -> Bool {
+  word = words.get(place) else return false
+  match word.change {
+    :stays => true
+    :now_after(name) => any at in 0..place {
+      words[at].spelling == name
+        and words[at].change is :stays
+        and words[at].old_place > word.old_place
+    }
+    :now_before(name) => any at in place + 1..words.size {
+      words[at].spelling == name
+        and words[at].change is :stays
+        and words[at].old_place < word.old_place
+    }
+  }
+}
+
+// One of the alphabets finds a changed letter in this word.
+pub spec fn is_changed(one: Alphabet, other: Alphabet, changed: Set<Text>, spelling: Str) -> Bool {
+  uses_any(word_letters(one.entries, spelling), changed)
+    or uses_any(word_letters(other.entries, spelling), changed)
 }
 
 // Returns every word, in the new order.
@@ -39,6 +66,18 @@ pub fn compare(old_alphabet: Alphabet, new_alphabet: Alphabet, spellings: [Str])
     }
   }
 
+  // No move is made up, and only a word with a changed letter moves.
+  claim every place in 0..result.size { is_truthful(result, place) }
+  claim every word in result {
+    word.change is :stays
+      or is_changed(
+        old_alphabet,
+        new_alphabet,
+        changed_letters(old_alphabet, new_alphabet),
+        word.spelling,
+      )
+  }
+
   collators = [Collator(old_alphabet), Collator(new_alphabet)]
   old_places = places_by_position(collators[0].sort(spellings))
   var words = collators[1].sort(spellings).map(word => Placed {
@@ -49,6 +88,11 @@ pub fn compare(old_alphabet: Alphabet, new_alphabet: Alphabet, spellings: [Str])
 
   changed = changed_letters(old_alphabet, new_alphabet)
   is_affected = words.map(word => has_any_letter(collators, word.spelling, changed))
+  spec old_order = collators[0].sort(spellings)
+  spec new_order = collators[1].sort(spellings)
+  proof unaffected_words_keep_order(
+    old_alphabet, new_alphabet, changed, old_order, new_order, words, is_affected,
+  )
   mark_moves(edit words, staying(words.map(word => word.old_place), is_affected))
   words
 }
@@ -74,6 +118,9 @@ fn places_by_position(order: [Word]) -> List<Int> {
 }
 
 fn has_any_letter(collators: [Collator], spelling: Str, letters: Set<Text>) -> Bool {
+  claim result
+    == any collator in collators { uses_any(word_letters(collator.entries, spelling), letters) }
+
   text = unicode.nfc(spelling)
   collators.any(collator => collator.split(text).any(letter => letters.has(letter)))
 }
@@ -87,21 +134,28 @@ spec fn increase_below(places: [Int], limit: Int) -> Bool {
 // Returns the new places of the words that stay. Those are the words with no changed letter, which
 // can't pass each other, and as many others as are still in order with them and with each other.
 fn staying(old_places: [Int], is_affected: [Bool]) -> List<Int> {
-  claim every place in result { 0 <= place < old_places.size }
-  claim every j in 0..result.size {
-    every i in 0..j {
-      result[i] < result[j] and old_places[result[i]] < old_places[result[j]]
-    }
-  }
+  proved require unaffected_are_in_order(old_places, is_affected)
+  proved require every place in old_places { 0 <= place < old_places.size }
+  claim is_increasing(old_places, result)
+  claim every place in 0..old_places.size { is_affected[place] or result.has(place) }
+  claim every place in 0..old_places.size { cannot_add(old_places, result, place) }
 
   var candidates = List<Int>(), start = 0
   for end in 0..old_places.size + 1 {
     invariant start <= end and increase_below(candidates, start)
+    invariant end <= old_places.size or start == end
+    invariant start == 0 or start > old_places.size or not is_affected[start - 1]
+    invariant every place in start..end { is_affected[place] }
+    invariant lists_fitting(old_places, is_affected, candidates, start)
 
     if end < old_places.size and is_affected[end] { continue }
     low = if start == 0 { -1 } else { old_places[start - 1] }
     high = if end == old_places.size { old_places.size } else { old_places[end] }
     for place in start..end {
+      invariant increase_below(candidates, place)
+      invariant lists_fitting(old_places, is_affected, candidates, place)
+
+      prove fits(old_places, is_affected, place) == (low < old_places[place] < high)
       if low < old_places[place] < high { candidates.push(place) }
     }
 
@@ -109,21 +163,31 @@ fn staying(old_places: [Int], is_affected: [Bool]) -> List<Int> {
     start = end + 1
   }
 
-  longest_increasing(candidates.map(place => old_places[place])).map(at => candidates[at])
+  chosen = longest_increasing(candidates.map(place => old_places[place]))
+  proof no_other_word_can_stay(old_places, is_affected, candidates, chosen)
+  chosen.map(at => candidates[at])
 }
 
 // A word that doesn't stay has passed one of the two nearest words that do.
 fn mark_moves(edit words: List<Placed>, staying_places: [Int]) {
-  claim words.size == (old words).size
-  claim every at in 0..words.size {
-    words[at].old_place == (old words)[at].old_place
-      and words[at].spelling == (old words)[at].spelling
-      and (words[at].change is not :stays or staying_places.has(at))
+  proved require every word in words { word.change is :stays }
+  proved require words.all_distinct(word => word.old_place)
+  proved require is_increasing(words.map(word => word.old_place), staying_places)
+  proved require every place in 0..words.size {
+    cannot_add(words.map(word => word.old_place), staying_places, place)
   }
 
+  claim is_marked(old words, words, staying_places, words.size)
+
   var start = 0
-  for end in staying_places + [words.size] {
+  for run, end in staying_places + [words.size] {
+    invariant start == if run == 0 { 0 } else { (staying_places.get(run - 1) else words.size) + 1 }
+    invariant is_marked(old words, words, staying_places, start)
+
     for place in start..end {
+      invariant is_marked(old words, words, staying_places, place)
+
+      proof passes_a_neighbor((old words).map(word => word.old_place), staying_places, run, place)
       words[place].change = if start > 0 and words[start - 1].old_place > words[place].old_place {
         :now_after(words[start - 1].spelling)
       } else {

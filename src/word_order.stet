@@ -93,3 +93,19 @@ pub spec fn word_letters(entries: [Entry], spelling: Str) -> [Str] {
 pub spec fn sorts_before(entries: [Entry], a: Str, b: Str) -> Bool {
   goes_before(entries, word_letters(entries, a), word_letters(entries, b))
 }
+
+// Apart from the changed letters, both alphabets have the same letters at the same distances.
+pub spec fn agree_except(one: [Entry], other: [Entry], changed: Set<Text>) -> Bool {
+  (every a: Text { changed.has(a) or has_letter(one, a) == has_letter(other, a) })
+    and every a: Text {
+      every b: Text {
+        changed.has(a)
+          or changed.has(b)
+          or sorting_distance(one, a, b) == sorting_distance(other, a, b)
+      }
+    }
+}
+
+pub spec fn uses_any(word: [Str], letters: Set<Text>) -> Bool {
+  any letter in word { letters.has(letter) }
+}

@@ -273,3 +273,12 @@ proof fn same_rules_sort_alike(one: [Entry], other: [Entry], base: [Entry], rule
     word_order.orders_alike(one, other, word_letters(one, a), word_letters(one, b))
   }
 }
+
+proof fn kept_letters_agree(source: Alphabet, target: Alphabet, kept: [Int], changed: Set<Text>) {
+  require can_all_stay(source, target, kept)
+  require every entry in source.entries + target.entries {
+    changed.has(entry.letter) or any at in kept { target.entries[at].letter == entry.letter }
+  }
+
+  claim agree_except(source.entries, target.entries, changed)
+}

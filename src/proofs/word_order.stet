@@ -29,3 +29,22 @@ pub proof fn orders_alike(one: [Entry], other: [Entry], a: [Str], b: [Str]) {
 
   claim goes_before(one, a, b) == goes_before(other, a, b)
 }
+
+// Words with no changed letter can't pass each other.
+pub proof fn unchanged_words_sort_alike(
+  one: [Entry],
+  other: [Entry],
+  changed: Set<Text>,
+  a: Str,
+  b: Str,
+) {
+  require agree_except(one, other, changed)
+  require not uses_any(letters_of(one, a), changed), not uses_any(letters_of(other, a), changed)
+  require not uses_any(letters_of(one, b), changed), not uses_any(letters_of(other, b), changed)
+  claim goes_before(one, letters_of(one, a), letters_of(one, b))
+    == goes_before(other, letters_of(other, a), letters_of(other, b))
+
+  splits_alike(one, other, a)
+  splits_alike(one, other, b)
+  orders_alike(one, other, letters_of(one, a), letters_of(one, b))
+}
