@@ -85,6 +85,16 @@ pub spec fn goes_before(entries: [Entry], a: [Str], b: [Str]) -> Bool {
     or (match_fully(entries, a, b, :accent) and leads(entries, a, b, :case))
 }
 
+// This difference puts `a` first, and the words have no stronger one.
+pub spec fn decides(entries: [Entry], a: [Str], b: [Str], level: Level, at: Int) -> Bool {
+  leads_at(entries, a, b, level, at) and match level {
+    :letter => true
+    :accent => match_fully(entries, a, b, :letter)
+    :case => match_fully(entries, a, b, :accent)
+    :same => false
+  }
+}
+
 // A word's letters, however its accents were typed.
 pub spec fn word_letters(entries: [Entry], spelling: Str) -> [Str] {
   letters_of(entries, unicode.nfc(spelling))

@@ -2,14 +2,24 @@
 import printf
 import unicode
 import ./alphabet { Alphabet }
-import ./collator { Collator }
+import ./collator { Collator, ranks_order_letters }
 import ./notation { written }
 import ./ranks { Difference, Rank, deciding_difference, precedes }
+import ./word_order { decides, sorts_before, word_letters }
 
 // A word as the collator reads it.
 data Reading { spelling: Text, letters: List<Text>, ranks: List<Rank> }
 
+spec fn is_reading(collator: Collator, word: Reading) -> Bool {
+  letters = word_letters(collator.entries, word.spelling)
+  collator.has_ranks(letters, word.ranks)
+    and word.letters.size == letters.size
+    and every i in 0..letters.size { word.letters[i] == letters[i] }
+}
+
 fn Reading.new(collator: Collator, spelling: Str) -> Reading {
+  claim result.spelling == spelling and is_reading(collator, result)
+
   text = unicode.nfc(spelling)
   letters = collator.split(text).map(letter => copy letter)
   Reading { spelling, letters, ranks: collator.word_ranks(spelling) }
@@ -31,12 +41,44 @@ pub fn short_reason(collator: Collator, earlier: Str, later: Str) -> Text {
   contrast(first, second, difference)
 }
 
-pub fn explain_order(alphabet: Alphabet, one: Str, other: Str) -> Text {
-  collator = Collator(alphabet)
+// Two words in their order, and the difference that decides it unless they tie.
+data Verdict { first: Reading, second: Reading, deciding: Difference? }
+
+fn Verdict.new(collator: Collator, one: Str, other: Str) -> Verdict {
+  spec entries = collator.entries
+  claim is_reading(collator, result.first) and is_reading(collator, result.second)
+  claim if sorts_before(entries, other, one) {
+    result.first.spelling == other and result.second.spelling == one
+  } else {
+    result.first.spelling == one and result.second.spelling == other
+  }
+
+  claim (result.deciding is not none)
+    == sorts_before(entries, result.first.spelling, result.second.spelling)
+  claim if result.deciding is some(found) {
+    decides(
+      entries,
+      word_letters(entries, result.first.spelling),
+      word_letters(entries, result.second.spelling),
+      found.level,
+      found.at,
+    )
+  }
+
   var first = Reading(collator, one), second = Reading(collator, other)
+  spec a = word_letters(entries, one)
+  spec b = word_letters(entries, other)
+  proof ranks_order_letters(collator, a, b, first.ranks, second.ranks)
+  proof ranks_order_letters(collator, b, a, second.ranks, first.ranks)
   if precedes(second.ranks, first.ranks) { swap(edit first, edit second) }
+  deciding = deciding_difference(first.ranks, second.ranks)
+  Verdict { first, second, deciding }
+}
+
+pub fn explain_order(alphabet: Alphabet, one: Str, other: Str) -> Text {
+  Verdict { first, second, deciding } = Verdict(Collator(alphabet), one, other)
   names = (printable(first.spelling), printable(second.spelling))
-  difference = deciding_difference(first.ranks, second.ranks)
+  difference = deciding
     else return "{names.0} and {names.1} tie, so they stay in the order that the list has them.\n\n"
       + letter_table(first, second, none)
 

@@ -101,6 +101,7 @@ pub proof fn ranks_order_letters(
   b_ranks: [Rank],
 ) {
   require collator.has_ranks(a, a_ranks), collator.has_ranks(b, b_ranks)
+  claim differ_alike(collator.entries, a, b, a_ranks, b_ranks)
   claim comes_before(a_ranks, b_ranks) == word_order.goes_before(collator.entries, a, b)
 
   alike_words_order_alike(collator.entries, a, b, a_ranks, b_ranks)
