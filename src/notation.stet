@@ -18,11 +18,9 @@ pub type Side = after | before
 // two rules, anchored at c and at č. Both letters are in NFC.
 pub data Rule { anchor: Text, side: Side = :after, level: Level, letter: Text, line: Int = 1 }
 
-const comments = scan.Comments { line: "#" }
-
 pub fn parse_rules(text: Str) -> List<Rule> {
   lines = scan.LineIndex.new(text)
-  var input = scan.new(text, comments), rules = List<Rule>()
+  var input = scan.new(text), rules = List<Rule>()
   while skip_blanks(edit input) {
     if not input.eat("&") { fail input.error(missing_sign(rules.is_empty())) }
     before_level = read_before(edit input)
@@ -44,7 +42,7 @@ pub fn parse_rules(text: Str) -> List<Rule> {
 // Reads one chain with no &, such as `a <<< A < b`. Returns its first letter and the rest's rules.
 pub fn parse_chain(text: Str) -> (Text, List<Rule>) {
   lines = scan.LineIndex.new(text)
-  var input = scan.new(text, comments), rules = List<Rule>()
+  var input = scan.new(text), rules = List<Rule>()
   first = read_letter(edit input)
   while skip_blanks(edit input) {
     rules.push(read_rule(edit input, rules.last()?.letter else first, lines))
@@ -61,10 +59,14 @@ fn missing_sign(is_first: Bool) -> Str {
 // no-break spaces around signs, so every kind of space counts.
 fn skip_blanks(edit input: Scanner) -> Bool {
   loop {
-    _ = input.skip_to_token()
-    if input.eat_chars_while(c => c.is_space()).is_empty() { return not input.is_at_end() }
+    _ = input.eat_chars_while(c => c.is_space())
+    if not input.eat("#") { return not input.is_at_end() }
+    _ = input.eat_chars_while(c => not is_line_break(c))
   }
 }
+
+// An editor may show any of these as a new line, so a comment that ran past one would hide rules.
+fn is_line_break(c: Char) -> Bool { c is '\n'..='\r' | '\u{85}' | '\u{2028}' | '\u{2029}' }
 
 fn read_before(edit input: Scanner) -> Level? {
   if not skip_blanks(edit input) or input.peek() != '[' { return none }

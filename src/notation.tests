@@ -20,6 +20,12 @@ test "comments, line breaks and any kind of space are skipped" {
   expect parse_rules(" # nothing\n").is_empty()
 }
 
+test "a comment ends at any kind of line break" {
+  line_break = each("\n", "\r\n", "\r", "\u{b}", "\u{c}", "\u{85}", "\u{2028}", "\u{2029}")
+  expect read_back("# &a < x{line_break}&z < a") == ["&z < a"]
+  expect parse_chain("a # < x{line_break}< b").1.map(rule => rule.text()) == ["&a < b"]
+}
+
 test "punctuation is quoted or escaped" {
   rules = parse_rules(`&' ' < '-' < '' < 'a''<#' < \& < \u010d < '\u0020x' < \U0001F600`)
   expect rules.map(rule => rule.letter) == ["-", "'", "a'<#", "&", "č", " x", "😀"]
