@@ -49,6 +49,20 @@ test "so they do for every two rules on four letters" {
   }
 
   for first in steps {
+    expect_same_order([first])
     for second in steps { expect_same_order([first, second]) }
   }
+}
+
+test "the changed letters are those that get a rule or are dropped" (
+  old_steps: List<Step>,
+  new_steps: List<Step>,
+) {
+  (earlier, later) = (Model(old_steps), Model(new_steps))
+  base = Alphabet.parse(small_base)
+  (source, target) = (applied(base, earlier.rules), applied(base, later.rules))
+  placed = notation.parse_rules(changes(source, target)).map(rule => rule.letter)
+  dropped = earlier.numbers.keys().filter(letter => not later.numbers.has(letter))
+  expect changed_letters(source, target) == Set.of(placed + dropped)
+  expect changed_letters(target, target).is_empty()
 }

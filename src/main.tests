@@ -1,6 +1,6 @@
 // These tests run the real main on a simulated machine.
 import server/scenarios { CommandResult, run_command, start_command, write_file }
-import ./model { Model, Spelling, Step, small_base, spell }
+import ./model { Model, Spelling, Step, shown, small_base, spell }
 
 fn with_tool(scene: fn()) {
   files = [
@@ -57,6 +57,9 @@ test "sort prints what the model does" (steps: List<Step>, spellings: List<Spell
     outcome = run_command("sort --base small rules", input: as_lines(words))
     expect (outcome.exit_code, outcome.stdout)
       == (0, as_lines(expected.sorted(without_blanks(words))))
+    undefined = expected.undefined(without_blanks(words)).map(shown).join(" ")
+    warning = "alphabet: warning: not in the alphabet of rules, so put after all its letters:"
+    expect outcome.stderr == if undefined == "" { "" } else { "{warning} {undefined}\n" }
   })
 }
 
@@ -150,6 +153,21 @@ test "consolidate applies its files in order" with scenarios {
     expect run_command("consolidate now change") == prints("&a << á <<< Á\n&c < č <<< Č < ʒ\n")
     expect run_command("consolidate change now")
       == refuses(1, "change:2: č isn't in the alphabet yet, so it can't follow &")
+  })
+}
+
+test "what consolidate prints sorts words as its files do" (first: List<Step>, second: List<Step>)
+    with scenarios {
+  (earlier, expected) = (Model(first), Model(first + second))
+  words = without_blanks(model.short_words())
+  with_tool(() => {
+    write_file("first", earlier.rules)
+    write_file("second", expected.rules.trim_prefix(earlier.rules))
+    joined = run_command("consolidate --base small first second")
+    expect (joined.exit_code, joined.stderr) == (0, "")
+    write_file("joined", joined.stdout)
+    expect run_command("sort --base small joined", input: as_lines(words)).stdout
+      == as_lines(expected.sorted(words))
   })
 }
 

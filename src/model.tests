@@ -160,3 +160,23 @@ pub fn Model.key(self, word: Str) -> (List<Int>, List<Int>, List<Int>) {
 }
 
 pub fn Model.sorted(self, words: [Text]) -> List<Text> { words.sorted_by(word => @key(word)) }
+
+// Returns the index of the letter that puts one word ahead of another, and the two letters with
+// their sign, as in `c < č`. Returns none if the words tie.
+pub fn Model.reason(self, earlier: Str, later: Str) -> (Int, Text)? {
+  (x, y) = (@key(earlier), @key(later))
+  for (sign, first, second) in [("<", x.0, y.0), ("<<", x.1, y.1), ("<<<", x.2, y.2)] {
+    for at in 0..second.size {
+      if first.get(at) == second[at] { continue }
+      left = if at < first.size { shown(@split(earlier)[at]) } else { "(end)" }
+      return (at, "{left} {sign} {shown(@split(later)[at])}")
+    }
+  }
+
+  none
+}
+
+pub fn Model.undefined(self, words: [Text]) -> List<Text> {
+  letters = words.flat_map(word => @split(word)).filter(letter => not @numbers.has(letter))
+  Set.of(letters).keys().sorted()
+}

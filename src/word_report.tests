@@ -1,4 +1,4 @@
-import ./model { Model, Spelling, Step, small_base, spell }
+import ./model { Model, Spelling, Step, short_words, small_base, spell }
 
 fn why(one: Str, other: Str) -> Text {
   rules = notation.parse_rules("&e << é <<< É\n&h < ch\n&v = w")
@@ -53,17 +53,29 @@ test "any two texts can be explained, with nothing that's unsafe to print" (a: T
   expect why(a, b).char_list().all(c => c == '\n' or not c.is_unsafe_to_print())
 }
 
+fn expect_models_verdict(expected: Model, alphabet: Alphabet, a: Str, b: Str) {
+  words = expected.sorted([a, b])
+  report = explain_order(alphabet, a, b)
+  if expected.reason(words[0], words[1]) is some((at, reason)) {
+    expect report.starts_with("{words[0]} comes before {words[1]}.")
+    expect report.lines()[6].starts_with("Letter {at + 1} decides: {reason}, ")
+  } else {
+    expect report.starts_with("{words[0]} and {words[1]} tie")
+  }
+}
+
 test "the verdict is the model's" (steps: List<Step>, a: Spelling, b: Spelling) {
   expected = Model(steps)
-  words = expected.sorted(spell([a, b]))
   alphabet = Alphabet.parse(small_base).with_rules(notation.parse_rules(expected.rules))
-  report = explain_order(alphabet, spell([a])[0], spell([b])[0])
-  (x, y) = (expected.key(words[0]), expected.key(words[1]))
-  if x == y {
-    expect report.starts_with("{words[0]} and {words[1]} tie")
-  } else {
-    sign = if x.0 != y.0 { "<" } else if x.1 != y.1 { "<<" } else { "<<<" }
-    expect report.starts_with("{words[0]} comes before {words[1]}.")
-    expect report.lines()[6].contains(" {sign} ")
+  expect_models_verdict(expected, alphabet, spell([a])[0], spell([b])[0])
+}
+
+// Neighbors differ least, so accents, case and ties often decide between them.
+test "so it is for all the neighbors in a sorted list" (steps: List<Step>) {
+  expected = Model(steps)
+  alphabet = Alphabet.parse(small_base).with_rules(notation.parse_rules(expected.rules))
+  words = expected.sorted(short_words())
+  for at in 1..words.size {
+    expect_models_verdict(expected, alphabet, words[at], words[at - 1])
   }
 }
