@@ -25,6 +25,14 @@ test "a letter can come first, and punctuation is escaped" {
   expect consolidate(base, applied(base, "&a < x << a")) == "&[before 1]a < x << a\n"
 }
 
+test "the check on the written text refuses any other alphabet" {
+  base = Alphabet.parse(small_base)
+  target = applied(base, "&a < x <<< X")
+  expect gives(base, "&A < x <<< X", target)
+  wrong = each("", "&a < x", "&a < x << X", "&a < X <<< x", "&a < x <<< X < y", "&y < x", "&a <")
+  expect not gives(base, wrong, target)
+}
+
 fn expect_same_order(steps: [Step]) {
   expected = Model(steps)
   base = Alphabet.parse(small_base)

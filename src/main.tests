@@ -180,6 +180,8 @@ test "a mistake in a file is reported with its place" with scenarios {
     expect run_command("sort anchor words")
       == refuses(1, "anchor:2: č isn't in the alphabet yet, so it can't follow &")
     expect run_command("sort now latin1") == refuses(1, "latin1:2: this line isn't UTF-8")
+    expect run_command("sort now", input: [0xe1])
+      == refuses(1, "standard input:1: this line isn't UTF-8")
     expect run_command("--base now sort now words") == refuses(1, "now:1:1: expected a letter")
   })
 }

@@ -12,3 +12,10 @@ code=0
 "$PROGRAM" sort missing words 2> err || code=$?
 test "$code" = 2
 grep -q 'no such file or folder' err
+
+if [ -c /dev/full ]; then
+  code=0
+  "$PROGRAM" sort rules words > /dev/full 2> err || code=$?
+  test "$code" = 3
+  grep -q 'the output is incomplete' err
+fi
