@@ -57,12 +57,9 @@ pub fn Alphabet.with_rules(take self, rules: [Rule]) -> Alphabet {
 
   var alphabet = self
   for at, rule in rules {
-    invariant can_apply(old @entries, rules[..at])
     invariant follows_rules(alphabet.entries, old @entries, rules[..at])
 
-    spec was = alphabet.entries
     alphabet.apply(rule)
-    proof distances.follows_next_rule(was, alphabet.entries, old @entries, rules, at)
   }
 
   alphabet

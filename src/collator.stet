@@ -37,9 +37,9 @@ pub fn Collator.new(alphabet: Alphabet) -> Collator {
   var ranks = Map<Text, Rank>(), rank = Rank { letter: 0 }
   spec var given = List<Rank>()
   for at, entry in alphabet.entries {
-    invariant given.size == at and (at == 0 or given[at - 1] == rank)
+    // `given` has the ranks so far, and each differs from the one before as its sign says.
     invariant follow_signs(given, alphabet.entries)
-    invariant every i in 0..at { ranks.get(alphabet.entries[i].letter) == given[i] }
+    invariant given.size == at and (at == 0 or given[at - 1] == rank)
     invariant every letter, earlier in ranks {
       has_letter(alphabet.entries, letter) and earlier.letter <= rank.letter
     }

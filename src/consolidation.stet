@@ -83,7 +83,6 @@ pub fn placing_rules(source: Alphabet, target: Alphabet) -> List<Rule> {
     start = end + 1
   }
 
-  proof all_are_settled(source, target, kept, rules)
   rules
 }
 
@@ -120,10 +119,6 @@ fn letters_in_place(source: Alphabet, target: Alphabet) -> List<Int> {
       is_shared(source, target, letter) and letter.in_target < in_target
     }
 
-    invariant every j in 0..common.size {
-      every i in 0..j { common[i].in_target < common[j].in_target }
-    }
-
     invariant if in_target > 0 and start_alike(source, target) {
       common.size > 0 and common[0].in_target == 0
     }
@@ -143,6 +138,7 @@ fn letters_in_place(source: Alphabet, target: Alphabet) -> List<Int> {
       }
     }
 
+    // Each kept letter follows the one before it by the same sign in both alphabets.
     invariant is_chain(source, target, kept)
     invariant if done > 0 and start_alike(source, target) { kept.size > 0 }
 

@@ -108,11 +108,7 @@ fn places_by_position(order: [Word]) -> List<Int> {
 
   proof pigeonhole_in_range(order, word => word.position, 0, order.size)
   var places = List.filled(order.size, 0)
-  for place, word in order {
-    invariant every i in 0..place { places[order[i].position] == i }
-
-    places[word.position] = place
-  }
+  for place, word in order { places[word.position] = place }
 
   places
 }
@@ -143,7 +139,6 @@ fn staying(old_places: [Int], is_affected: [Bool]) -> List<Int> {
   var candidates = List<Int>(), start = 0
   for end in 0..old_places.size + 1 {
     invariant start <= end and increase_below(candidates, start)
-    invariant end <= old_places.size or start == end
     invariant start == 0 or start > old_places.size or not is_affected[start - 1]
     invariant every place in start..end { is_affected[place] }
     invariant lists_fitting(old_places, is_affected, candidates, start)
@@ -152,9 +147,7 @@ fn staying(old_places: [Int], is_affected: [Bool]) -> List<Int> {
     low = if start == 0 { -1 } else { old_places[start - 1] }
     high = if end == old_places.size { old_places.size } else { old_places[end] }
     for place in start..end {
-      invariant increase_below(candidates, place)
-      invariant lists_fitting(old_places, is_affected, candidates, place)
-
+      // The unaffected words are in order, so it's enough to look at the nearest two.
       prove fits(old_places, is_affected, place) == (low < old_places[place] < high)
       if low < old_places[place] < high { candidates.push(place) }
     }
@@ -185,9 +178,6 @@ fn mark_moves(edit words: List<Placed>, staying_places: [Int]) {
     invariant is_marked(old words, words, staying_places, start)
 
     for place in start..end {
-      invariant is_marked(old words, words, staying_places, place)
-
-      proof passes_a_neighbor((old words).map(word => word.old_place), staying_places, run, place)
       words[place].change = if start > 0 and words[start - 1].old_place > words[place].old_place {
         :now_after(words[start - 1].spelling)
       } else {

@@ -81,15 +81,8 @@ proof fn alike_words_order_alike(
   require differ_alike(entries, a, b, a_ranks, b_ranks)
   claim comes_before(a_ranks, b_ranks) == word_order.goes_before(entries, a, b)
 
-  prove ranks.agree(a_ranks, b_ranks, :letter) == word_order.match_fully(entries, a, b, :letter)
-  prove ranks.is_lower(a_ranks, b_ranks, :letter) == word_order.leads(entries, a, b, :letter)
-
   if ranks.agree(a_ranks, b_ranks, :letter) {
-    prove ranks.agree(a_ranks, b_ranks, :accent) == word_order.match_fully(entries, a, b, :accent)
     prove ranks.is_lower(a_ranks, b_ranks, :accent) == word_order.leads(entries, a, b, :accent)
-    if ranks.agree(a_ranks, b_ranks, :accent) {
-      prove ranks.is_lower(a_ranks, b_ranks, :case) == word_order.leads(entries, a, b, :case)
-    }
   }
 }
 

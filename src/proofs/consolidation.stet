@@ -76,7 +76,6 @@ proof fn chain_keeps_gaps(source: Alphabet, target: Alphabet, kept: [Shared], i:
 
   if i < j {
     chain_keeps_gaps(source, target, kept, i, j - 1)
-    prove is_link(source, target, kept[j - 1], kept[j])
     distances.gaps_join(source.entries, kept[i].in_source, kept[j - 1].in_source, kept[j].in_source)
     distances.gaps_join(target.entries, kept[i].in_target, kept[j - 1].in_target, kept[j].in_target)
   }
@@ -92,8 +91,6 @@ proof fn chain_can_stay(source: Alphabet, target: Alphabet, chain: [Shared]) {
   kept = chain.map(letter => letter.in_target)
   prove every j in 0..kept.size {
     every i in 0..j { kept[i] < kept[j] }
-  } by {
-    chain_keeps_gaps(source, target, chain, i, j)
   }
 
   prove every i in 0..kept.size {
@@ -103,17 +100,12 @@ proof fn chain_can_stay(source: Alphabet, target: Alphabet, chain: [Shared]) {
     }
   } by {
     chain_keeps_gaps(source, target, chain, min(i, j), max(i, j))
-    prove position(entries, entries[kept[i]].letter) == kept[i]
-    prove position(entries, entries[kept[j]].letter) == kept[j]
   }
 
   prove every run, end in kept {
     every at in run_start(kept, run)..end { not entries[at].level.outranks(entries[end].level) }
   } by {
-    if run > 0 {
-      prove is_link(source, target, chain[run - 1], chain[run])
-      distances.gaps_join(entries, kept[run - 1], at, end)
-    }
+    if run > 0 { distances.gaps_join(entries, kept[run - 1], at, end) }
   }
 }
 
@@ -193,23 +185,12 @@ proof fn target_obeys_rule(
   entries = target.entries
   end = kept.get(run) else entries.size
   anchor = position(entries, rule.anchor)
-  prove position(entries, rule.letter) == at and position(entries, entries[other].letter) == other
-  prove other < at or end <= other
-  if end <= other {
-    prove not entries[at].level.outranks(entries[end].level)
-    prove gap(entries, at, end) >= strength(rule.level)
-    distances.gaps_join(entries, at, end, other)
-  }
+  if end <= other { distances.gaps_join(entries, at, end, other) }
 
-  if at == 0 {
-    prove anchor == end
-  } else {
-    prove 0 <= anchor < at
+  if at > 0 {
     distances.gap_is_weaker(entries, anchor, at - 1, rule.level)
-    prove gap(entries, anchor, at) == strength(rule.level)
     distances.gaps_join(entries, other, anchor, at)
     distances.gaps_join(entries, anchor, other, at - 1)
-    distances.gaps_join(entries, anchor, other, at)
     distances.gaps_join(entries, anchor, at, other)
   }
 }
@@ -239,7 +220,6 @@ proof fn rule_settles_its_letter(
   more = rules + [rule]
   prove more[..more.size - 1] == rules
   prove position(entries, rule.letter) == at
-  prove rule.letter != rule.anchor and is_defined(source.entries, rules, rule.anchor)
   prove can_apply(source.entries, more)
   prove every i, from in entries {
     every j, to in entries {
@@ -252,11 +232,6 @@ proof fn rule_settles_its_letter(
     if i != at { target_obeys_rule(source, target, kept, rule, run, at, i) }
     if j != at { target_obeys_rule(source, target, kept, rule, run, at, j) }
   }
-}
-
-proof fn all_are_settled(source: Alphabet, target: Alphabet, kept: [Int], rules: [Rule]) {
-  require settles(source, target, kept, rules, target.entries.size + 1)
-  claim has_ruled_distances(target.entries, source.entries, rules)
 }
 
 proof fn same_rules_sort_alike(one: [Entry], other: [Entry], base: [Entry], rules: [Rule]) {

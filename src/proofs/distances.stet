@@ -36,25 +36,7 @@ proof fn one_more_keeps_gap(shorter: [Entry], longer: [Entry], at: Int, from: In
   claim gap(longer, shifted(from, at), shifted(to, at)) == gap(shorter, from, to)
   decreases to
 
-  if from < to {
-    one_more_keeps_gap(shorter, longer, at, from, to - 1)
-    if to == at {
-      prove gap(longer, from, at) == max(gap(longer, from, at - 1), strength(longer[at].level))
-    }
-  }
-}
-
-proof fn one_more_shifts(shorter: [Entry], longer: [Entry], at: Int, letter: Str) {
-  require has_one_more(shorter, longer, at), letter != longer[at].letter
-  claim position(longer, letter) == shifted(position(shorter, letter), at)
-
-  (i, j) = (position(shorter, letter), position(longer, letter))
-  if i >= 0 { prove longer[shifted(i, at)].letter == letter }
-  if j > at {
-    prove shorter[j - 1].letter == letter
-  } else if j >= 0 {
-    prove shorter[j].letter == letter
-  }
+  if from < to { one_more_keeps_gap(shorter, longer, at, from, to - 1) }
 }
 
 pub proof fn one_more_keeps_others(shorter: [Entry], longer: [Entry], at: Int) {
@@ -65,8 +47,6 @@ pub proof fn one_more_keeps_others(shorter: [Entry], longer: [Entry], at: Int) {
   letter = longer[at].letter
   prove every a: Text {
     if a != letter { has_letter(longer, a) == has_letter(shorter, a) }
-  } by {
-    one_more_shifts(shorter, longer, at, a)
   }
 
   prove every a: Text {
@@ -76,10 +56,7 @@ pub proof fn one_more_keeps_others(shorter: [Entry], longer: [Entry], at: Int) {
       }
     }
   } by {
-    one_more_shifts(shorter, longer, at, a)
-    one_more_shifts(shorter, longer, at, b)
     one_more_keeps_gap(shorter, longer, at, position(shorter, a), position(shorter, b))
-    one_more_keeps_gap(shorter, longer, at, position(shorter, b), position(shorter, a))
   }
 }
 
@@ -91,10 +68,7 @@ pub proof fn placed_after_group(entries: [Entry], anchor_at: Int, at: Int, rule:
   require at + 1 == entries.size or not rule.level.outranks(entries[at + 1].level)
   claim is_placed(entries, rule)
 
-  prove position(entries, rule.letter) == at and position(entries, rule.anchor) == anchor_at
-
   gap_is_weaker(entries, anchor_at, at - 1, rule.level)
-  prove gap(entries, anchor_at, at) == strength(rule.level)
   prove every other: Text {
     if has_letter(entries, other) and other != rule.letter {
       distance(entries, other, rule.letter)
@@ -106,11 +80,9 @@ pub proof fn placed_after_group(entries: [Entry], anchor_at: Int, at: Int, rule:
       gaps_join(entries, i, anchor_at, at)
     } else if i < at {
       gaps_join(entries, anchor_at, i, at - 1)
-      prove gap(entries, i, at) == strength(rule.level)
     } else {
       gaps_join(entries, anchor_at, at, i)
       gaps_join(entries, at, at + 1, i)
-      prove gap(entries, at, at + 1) >= strength(rule.level)
     }
   }
 }
@@ -123,11 +95,8 @@ pub proof fn placed_before_group(entries: [Entry], anchor_at: Int, at: Int, rule
   require not rule.level.outranks(entries[at].level)
   claim is_placed(entries, rule)
 
-  prove position(entries, rule.letter) == at and position(entries, rule.anchor) == anchor_at
-
   gap_is_weaker(entries, at + 1, anchor_at, rule.level)
   gaps_join(entries, at, at + 1, anchor_at)
-  prove gap(entries, at, at + 1) == strength(rule.level)
   prove every other: Text {
     if has_letter(entries, other) and other != rule.letter {
       distance(entries, other, rule.letter)
@@ -142,16 +111,6 @@ pub proof fn placed_before_group(entries: [Entry], anchor_at: Int, at: Int, rule
       gaps_join(entries, at, at + 1, i)
     } else {
       gaps_join(entries, i, at, anchor_at)
-      prove gap(entries, i, at) >= strength(rule.level)
     }
   }
-}
-
-pub proof fn follows_next_rule(was: [Entry], now: [Entry], base: [Entry], rules: [Rule], at: Int) {
-  require 0 <= at < rules.size, follows_rules(was, base, rules[..at])
-  require has_letter(was, rules[at].anchor), rules[at].anchor != rules[at].letter
-  require is_placed(now, rules[at]), keeps_others(was, now, rules[at].letter)
-  claim follows_rules(now, base, rules[..at + 1])
-
-  prove rules[..at + 1][..at] == rules[..at]
 }

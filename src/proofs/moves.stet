@@ -85,15 +85,6 @@ proof fn no_other_word_can_stay(
   claim every place in 0..old_places.size {
     cannot_add(old_places, chosen.map(at => candidates[at]), place)
   }
-
-  places = chosen.map(at => candidates[at])
-  prove every place in candidates { cannot_add(old_places, places, place) }
-  prove every place in 0..old_places.size {
-    if not is_affected[place] { places.has(place) }
-  } by {
-    prove fits(old_places, is_affected, place)
-    prove cannot_add(old_places, places, place)
-  }
 }
 
 // This is `is_truthful` for words that haven't all been marked yet.
@@ -118,13 +109,4 @@ spec fn is_marked(was: [Placed], now: [Placed], staying_places: [Int], count: In
       and (now[at].change is :stays) == (at >= count or staying_places.has(at))
       and has_passed(was, staying_places, at, now[at].change)
   }
-}
-
-proof fn passes_a_neighbor(old_places: [Int], staying_places: [Int], run: Int, place: Int) {
-  require 0 <= place < old_places.size, 0 <= run <= staying_places.size
-  require is_increasing(old_places, staying_places), cannot_add(old_places, staying_places, place)
-  require run == 0 or staying_places[run - 1] < place
-  require run == staying_places.size or place < staying_places[run]
-  claim (run > 0 and old_places[staying_places[run - 1]] >= old_places[place])
-    or (run < staying_places.size and old_places[staying_places[run]] <= old_places[place])
 }

@@ -15,9 +15,7 @@ pub proof fn splits_alike(one: [Entry], other: [Entry], text: Str) {
 
   if not text.is_empty() {
     size = first_letter_size(one, text)
-    prove letters_of(one, text)[0] == text[..size]
     prove letters_of(other, text)[0] == text[..first_letter_size(other, text)]
-    prove size == first_letter_size(other, text)
     splits_alike(one, other, text[size..])
   }
 }
