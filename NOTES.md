@@ -12,10 +12,12 @@
 1. A letter difference anywhere in a word outranks accent differences, which outrank case.
 2. The longest defined letter sequence is always matched first.
 3. Sorting never changes a spelling, and never loses or adds a word.
-4. A rule puts its letter where it says, and leaves the other letters in their order.
+4. A rule puts its letter where it says, and leaves the other letters in their order, differing from
+   each other by as much as before.
 5. Consolidated rules give exactly the same order as the originals.
 6. An explanation never disagrees with the sorted list.
-7. A comparison misses no move: the words that it doesn't list keep their order.
+7. A comparison misses no move: the words that it doesn't list keep their order. Nor does it make
+   one up: a word that moves has a changed letter, and has passed the word that it names.
 
 ## Other rules
 - Within a level, the leftmost difference decides, and a word precedes a longer one that it starts.

@@ -60,19 +60,36 @@ The notation is a part of CLDR's. Rules apply in order, and may run over several
 
 ## What's proved, and what's tested
 
+The proofs start from rules, a base alphabet and words that have been read, and stop before the
+output is worded. They cover the runs that finish, and don't rule out a crash. They take Stet's
+Unicode normalization as given. src/distances.stet says what a rule means, and src/word_order.stet
+what order an alphabet gives to words. The longer proofs are in src/proofs/.
+
 Proved:
-- Given the ranks of two words' letters, a letter difference anywhere outranks accents, and accents
-  outrank case. The difference that's found for an explanation is the one that decides the order.
-- Splitting a word takes the longest defined letter at each point, and loses no character.
-- Sorting returns the same spellings, each as often as it was given, in the order of their ranks, with
-  ties in the list's order.
-- A rule leaves all the other letters in their order.
-- The words that a comparison says stay are in the order of their old places.
+- **Rules.** A rule puts its letter on the side of its anchor that it says, differing by its sign,
+  with only the anchor's weaker forms between them. All the other letters keep their order, and
+  differ from each other by as much as before. A list of rules gives the alphabet that they call for
+  in turn, and is refused just when an anchor isn't defined yet or is the rule's own letter.
+- **Splitting.** A word is split into the longest defined letter at each point, or one character
+  where there's none, and no character is lost.
+- **Sorting.** The same spellings come back, each as often as it was given, in the alphabet's order:
+  a letter difference anywhere outranks accents, which outrank case. Undefined characters come after
+  the alphabet, in Unicode order, and ties stay in the list's order.
+- **Why.** It puts two words in that same order, and finds a tie just when there is one. Otherwise
+  the place and the level that it finds are those of the difference that decides.
+- **Comparing.** Each word's old and new places are those in the two sorted lists. The words that
+  stay keep their order. A word that moves has a changed letter, and has really passed the word that
+  it names, which stays. The letters that don't count as changed sort alike in both alphabets. That
+  no more count as changed than those that the report lists is only tested.
+- **Consolidating.** The consolidated rules apply to the base without a refusal, place no letter
+  twice, and order any two words as the originals' alphabet does. This stops before they're written
+  as text.
 
-Checked on every run: before consolidated rules are printed, they're read back, applied to the base
-and compared with the alphabet that the originals give. If they differed, the command would stop.
+Checked on every run: before that text is printed, it's read back, applied to the base and compared
+with the alphabet that the originals give. If they differed, the command would stop.
 
-Only tested: where a rule puts its letter, the ranks that letters get, each word's old place, and
-that a word that's said to move really passes another. Those, and consolidation, are compared with a
-separate plain model on generated rules and words. Reading rules and word lists, and the wording of
-the output, are tested too, mostly on examples.
+Only tested: reading and writing the notation, the built-in base alphabet, reading word lists,
+passing the right files to the proved code, the warning, and the wording of all output, including
+the reasons in `compare`'s table. The order, the warning, the deciding letters, `compare`'s table and
+the consolidated text are compared with a separate plain model, on generated rules and words that
+have punctuation and accents typed apart from their letters. The rest is tested mostly on examples.
