@@ -38,6 +38,20 @@ test "sort keeps repeats and spaces, and drops only blank lines and line endings
   })
 }
 
+test "a lone CR ends a line" with scenarios {
+  with_tool(() => {
+    expect run_command("sort now", input: "d\rč\rc\r") == prints("c\nč\nd\n")
+  })
+}
+
+test "a lone CR counts in a mistake's line number" with scenarios {
+  with_tool(() => {
+    write_file("mac", "&c < č\r&ø < x\r")
+    expect run_command("explain mac")
+      == refuses(1, "mac:2: ø isn't in the alphabet yet, so it can't follow &")
+  })
+}
+
 test "sort warns of characters that aren't in the alphabet" with scenarios {
   with_tool(() => {
     warning = "alphabet: warning: not in the alphabet of now, so put after all its letters:"
