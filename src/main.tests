@@ -52,6 +52,49 @@ test "a lone CR counts in a mistake's line number" with scenarios {
   })
 }
 
+// These are all of Unicode's mandatory line breaks.
+table LineEnd         | text: Str {
+  lf                  | "\n"
+  cr_lf               | "\r\n"
+  cr                  | "\r"
+  vertical_tab        | "\u{b}"
+  form_feed           | "\u{c}"
+  next_line           | "\u{85}"
+  line_separator      | "\u{2028}"
+  paragraph_separator | "\u{2029}"
+}
+
+// Runs each command, and meets each kind of mistake, on files whose three lines end in these ways.
+fn outcomes(ends: [LineEnd; 3]) -> List<CommandResult> {
+  (one, two, three) = (ends[0].text, ends[1].text, ends[2].text)
+  write_file("base", "a # first{one}< b{two}< c{three}")
+  write_file("rules", "# Sámi{one}&c < č{two}&c < a{three}")
+  write_file("list", "č{one}a {two}b{three}")
+  write_file("syntax", "&c < č{one}&c{two}<<<< x{three}")
+  write_file("anchor", "&c < č{one}<<< Č{two}&ø < x{three}")
+  write_file("latin1", concat(["č{one}b{two}", [0xe1], three]))
+  commands = [
+    "sort --base base rules list",
+    "explain rules",
+    "why rules a č",
+    "compare now rules list",
+    "consolidate rules",
+    "explain syntax",
+    "explain anchor",
+    "sort rules latin1",
+  ]
+
+  commands.map(command => run_command(command))
+}
+
+test "how lines end makes no difference to any command" (ends: [LineEnd; 3]) with scenarios {
+  with_tool(() => {
+    expected = outcomes([:lf, :lf, :lf])
+    expect expected.map(outcome => outcome.exit_code) == [0, 0, 0, 0, 0, 1, 1, 1]
+    expect outcomes(ends) == expected
+  })
+}
+
 test "sort warns of characters that aren't in the alphabet" with scenarios {
   with_tool(() => {
     warning = "alphabet: warning: not in the alphabet of now, so put after all its letters:"
