@@ -25,8 +25,7 @@
 - A letter stays where it was placed, even if its anchor moves later.
 - A letter can't be placed next to itself, and a base alphabet can't list one twice.
 - An invisible character in a rule is refused unless it's written as an escape.
-- A comment ends at any line break, including a lone CR and Unicode's own. Line numbers count only
-  LF, and a word list's lines end in LF or CR LF.
+- In every file, a line ends at LF, CR LF, a lone CR or any other of Unicode's line breaks.
 - Only blank lines, line endings and a byte-order mark are dropped from a word list. Repeats and
   spaces around a word are kept, and the output's lines end in LF.
 - The warning lists the first 20 undefined characters, and counts the rest. It doesn't change the

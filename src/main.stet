@@ -3,6 +3,7 @@ import cli
 import io
 import scan
 import system
+import unicode
 import ./alphabet { Alphabet, RuleError }
 import ./collator { Collator }
 import ./consolidation
@@ -40,13 +41,18 @@ Options is cli.Cli { base as "--base FILE", command as "COMMAND" }
 // Something is wrong in a file. The message says where.
 data Mistake { message: Text }
 
+// Returns the file's text, with LF for every line break.
 fn read_text(file: cli.File?) -> Text {
   bytes = io.reader_or_stdin(file?.path()).read_all()
-  if bytes.utf8() is some(text) { return text.trim_prefix("\u{feff}") }
+  if bytes.utf8() is some(text) { return with_lf_endings(text.trim_prefix("\u{feff}")) }
   name = file?.text() else "standard input"
-  bad_line = bytes.split('\n').list().find_where(line => line.utf8() is none)
-    else panic("some line isn't UTF-8")
-  fail Mistake { message: "{name}:{bad_line + 1}: this line isn't UTF-8" }
+  bad_byte = bytes.find_invalid_utf8() else panic("some byte isn't UTF-8")
+  line = with_lf_endings(bytes[..bad_byte].utf8_lossy()).count("\n") + 1
+  fail Mistake { message: "{name}:{line}: this line isn't UTF-8" }
+}
+
+fn with_lf_endings(text: Str) -> Text {
+  unicode.split_where(text.replace("\r\n", "\n"), notation.is_line_break).join("\n")
 }
 
 // Passes on a mistake in a file's rules, with the file's name.

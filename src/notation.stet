@@ -66,7 +66,7 @@ fn skip_blanks(edit input: Scanner) -> Bool {
 }
 
 // An editor may show any of these as a new line, so a comment that ran past one would hide rules.
-fn is_line_break(c: Char) -> Bool { c is '\n'..='\r' | '\u{85}' | '\u{2028}' | '\u{2029}' }
+pub fn is_line_break(c: Char) -> Bool { c is '\n'..='\r' | '\u{85}' | '\u{2028}' | '\u{2029}' }
 
 fn read_before(edit input: Scanner) -> Level? {
   if not skip_blanks(edit input) or input.peek() != '[' { return none }
