@@ -4,6 +4,32 @@ fn applied(model: Model) -> Alphabet {
   Alphabet.parse(small_base).with_rules(notation.parse_rules(model.rules))
 }
 
+fn changes_between(old_rules: Str, new_rules: Str) -> Text {
+  alphabets =
+    [old_rules, new_rules].map(rules => Alphabet.latin().with_rules(notation.parse_rules(rules)))
+  alphabet_changes(alphabets[0], alphabets[1])
+    .trim_prefix("Letters that the new rules place differently:")
+    .trim()
+}
+
+test "the letter that moves is listed, and not the base letter that it passes" {
+  expect changes_between("&a < á <<< Á", "&b < á <<< Á") == "&b < á <<< Á"
+  expect changes_between("&n < nj <<< Nj <<< NJ", "&o < nj <<< Nj <<< NJ")
+    == "&o < nj <<< Nj <<< NJ"
+  expect changes_between("", "&b < a <<< A") == "&b < a <<< A"
+  expect changes_between("&b < a <<< A", "") == "&9 < a <<< A"
+}
+
+test "nor is a letter listed when both proposals have the same rule for it" {
+  expect changes_between("&d < đ <<< Đ &d < dž <<< Dž <<< DŽ", "&d < đ <<< Đ &đ < dž <<< Dž <<< DŽ")
+    == "&đ < dž <<< Dž <<< DŽ"
+  expect changes_between("&c < č <<< Č", "&c < č <<< Č &č < c <<< C") == "&č < c <<< C"
+}
+
+test "an accent that goes before its letter is listed, and the letter isn't" {
+  expect changes_between("&s < š <<< Š", "&[before 2]s << š <<< Š") == "&[before 2]s << š <<< Š"
+}
+
 // Says why `first` is ahead of `second` now, and why it was behind before.
 fn reasons(earlier: Model, later: Model, first: Str, second: Str) -> List<Text> {
   [later.reason(first, second)?.1 else "a tie", earlier.reason(second, first)?.1 else "a tie"]
