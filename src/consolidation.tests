@@ -74,3 +74,21 @@ test "the changed letters are those that get a rule or are dropped" (
   expect changed_letters(source, target) == Set.of(placed + dropped)
   expect changed_letters(target, target).is_empty()
 }
+
+// The steps are few, so that some of the base's letters are left alone.
+type FewSteps = List<Step> where it.size <= 6
+
+test "a letter that neither proposal places never counts as changed" (
+  shared_steps: FewSteps,
+  old_steps: FewSteps,
+  new_steps: FewSteps,
+) {
+  base = Alphabet.parse(small_base)
+  changed = changed_letters(
+    applied(base, Model(shared_steps + old_steps).rules),
+    applied(base, Model(shared_steps + new_steps).rules),
+  )
+
+  placed = Set.of((shared_steps + old_steps + new_steps).map(step => copy step.letter.text))
+  expect changed.difference(placed).is_empty()
+}
