@@ -64,6 +64,9 @@ pub fn placing_rules(source: Alphabet, target: Alphabet) -> List<Rule> {
   claim every rule in result { has_letter(target.entries, rule.letter) }
   claim result.all_distinct(rule => rule.letter)
 
+  // The notation can say each of them.
+  claim every rule in result { rule.side == :after or rule.level != :same }
+
   entries = target.entries
   in_place = letters_in_place(source, target)
   spec kept = in_place
@@ -92,6 +95,14 @@ fn rule_in_run(source: Alphabet, entries: [Entry], start: Int, end: Int, at: Int
   claim is_rule_for(source.entries, entries, end, at, result)
 
   Entry { letter, level, .. } = entries[at]
+  if end < entries.size {
+    // The letter goes before the next one that's in place if it's closer to that, or comes first.
+    to_next = strongest(entries, at, end)
+    if at == 0 or level.outranks(to_next) {
+      return Rule { anchor: entries[end].letter, side: :before, level: to_next, letter }
+    }
+  }
+
   if at > start {
     return Rule { anchor: entries[at - 1].letter, level, letter }
   }
@@ -101,9 +112,8 @@ fn rule_in_run(source: Alphabet, entries: [Entry], start: Int, end: Int, at: Int
     return Rule { anchor: entries[group_start(entries, start - 1, level)].letter, level, letter }
   }
 
-  // If the run is the whole alphabet, it places every letter, so any other one can anchor it.
-  anchor = entries.get(end) else source.entries[0]
-  Rule { anchor: anchor.letter, side: :before, level, letter }
+  // The run is the whole alphabet. It places every letter, so any other one can anchor it.
+  Rule { anchor: source.entries[0].letter, side: :before, level, letter }
 }
 
 // A letter that both alphabets have.
@@ -150,9 +160,8 @@ fn letters_in_place(source: Alphabet, target: Alphabet) -> List<Int> {
   kept.map(letter => letter.in_target)
 }
 
-// A rule can't change how a letter that it doesn't name differs from the one before it. So a letter
-// can stay only if that difference is also its difference from the last letter that stayed, in both
-// alphabets.
+// A letter can stay if it's as far from the last one that stayed in both alphabets. But the
+// notation has no [before] for =, so one that follows an = needs an earlier equal to stay too.
 fn can_stay(source: Alphabet, target: Alphabet, last_kept: Shared?, letter: Shared) -> Bool {
   proved require is_shared(source, target, letter)
   proved require if last_kept is some(last) {
@@ -165,13 +174,14 @@ fn can_stay(source: Alphabet, target: Alphabet, last_kept: Shared?, letter: Shar
     == if last_kept is some(last) {
       is_link(source, target, last, letter)
     } else {
-      target.entries[letter.in_target].level == :letter
+      target.entries[letter.in_target].level != :same
     }
 
   level = target.entries[letter.in_target].level
-  last = last_kept else return level == :letter
-  level == strongest(source.entries, last.in_source, letter.in_source)
-    and level == strongest(target.entries, last.in_target, letter.in_target)
+  last = last_kept else return level != :same
+  apart = strongest(target.entries, last.in_target, letter.in_target)
+  apart == strongest(source.entries, last.in_source, letter.in_source)
+    and (level != :same or apart == :same)
 }
 
 // Returns the strongest sign between a letter and a later one.

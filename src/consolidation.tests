@@ -22,7 +22,18 @@ test "a letter stays put when its anchor moves away" {
 test "a letter can come first, and punctuation is escaped" {
   expect from_latin("&[before 1]' ' < '&' << '#'") == "&[before 1]' ' < \\& << \\#\n"
   base = Alphabet.parse("a")
-  expect consolidate(base, applied(base, "&a < x << a")) == "&[before 1]a < x << a\n"
+  expect consolidate(base, applied(base, "&a < x << a")) == "&[before 2]a << x\n"
+  expect consolidate(base, applied(base, "&a < x = a")) == "&[before 1]a < x = a\n"
+}
+
+test "a form that goes before its letter leaves that letter alone" {
+  rules = each("&[before 2]s << š <<< Š\n", "&[before 3]a <<< A\n", "&r < ř\n&[before 2]s << š\n")
+  expect from_latin(rules) == rules
+}
+
+test "a letter is placed again if its earlier equal has moved" {
+  base = Alphabet.parse("u < v = w < y < z")
+  expect consolidate(base, applied(base, "&v = x &z < v")) == "&u < x = w\n&z < v\n"
 }
 
 test "the check on the written text refuses any other alphabet" {

@@ -13,15 +13,16 @@ spec fn is_shared(source: Alphabet, target: Alphabet, letter: Shared) -> Bool {
     and letter.in_source == position(source.entries, target.entries[letter.in_target].letter)
 }
 
-// In both alphabets, `next` follows `last` by the sign that the target has just before it.
+// In both alphabets, `next` follows `last` by the same sign. That's = if `next` is just after an =.
 spec fn is_link(source: Alphabet, target: Alphabet, last: Shared, next: Shared) -> Bool {
-  target.entries.get(next.in_target) is some(entry)
-    and gap(source.entries, last.in_source, next.in_source) == strength(entry.level)
-    and gap(target.entries, last.in_target, next.in_target) == strength(entry.level)
+  apart = gap(target.entries, last.in_target, next.in_target)
+  apart > 0
+    and gap(source.entries, last.in_source, next.in_source) == apart
+    and (target.entries[next.in_target].level != :same or apart == strength(:same))
 }
 
 spec fn is_chain(source: Alphabet, target: Alphabet, kept: [Shared]) -> Bool {
-  (kept.size == 0 or target.entries.get(kept[0].in_target)?.level == Level.letter)
+  (kept.size == 0 or target.entries.get(kept[0].in_target)?.level != Level.same)
     and every n in 1..kept.size { is_link(source, target, kept[n - 1], kept[n]) }
 }
 
@@ -43,7 +44,9 @@ spec fn can_all_stay(source: Alphabet, target: Alphabet, kept: [Int]) -> Bool {
       }
     })
     and (every run, end in kept {
-      every at in run_start(kept, run)..end { not entries[at].level.outranks(entries[end].level) }
+      every at in run_start(kept, run)..end {
+        entries[end].level != :same or entries[at].level == :same
+      }
     })
     and (kept.size > 0 or not start_alike(source, target))
 }
@@ -103,7 +106,9 @@ proof fn chain_can_stay(source: Alphabet, target: Alphabet, chain: [Shared]) {
   }
 
   prove every run, end in kept {
-    every at in run_start(kept, run)..end { not entries[at].level.outranks(entries[end].level) }
+    every at in run_start(kept, run)..end {
+      entries[end].level != :same or entries[at].level == :same
+    }
   } by {
     if run > 0 { distances.gaps_join(entries, kept[run - 1], at, end) }
   }
@@ -126,6 +131,7 @@ spec fn settles(
   can_apply(source.entries, rules)
     and rules.all_distinct(rule => rule.letter)
     and (every rule in rules { 0 <= position(entries, rule.letter) < count })
+    and (every rule in rules { rule.side == :after or rule.level != :same })
     and (every i, entry in entries {
       if is_settled(target, kept, count, i) { is_defined(source.entries, rules, entry.letter) }
     })
@@ -139,13 +145,20 @@ spec fn settles(
     }
 }
 
-// The rule puts the letter after the group before it. The very first letter goes before the first
-// that's kept, which is at `end`, or if there's none, before all of the source.
+// The rule puts the letter before the next that's kept, which is at `end`, if it's closer to that
+// or is the very first. If none is kept, the very first goes before all of the source. Any other
+// letter goes after the group before it.
 spec fn is_rule_for(source: [Entry], entries: [Entry], end: Int, at: Int, rule: Rule) -> Bool {
   entry = entries.get(at) else return false
-  if rule.letter != entry.letter or rule.level != entry.level { return false }
+  if rule.letter != entry.letter { return false }
+  to_next = gap(entries, at, end)
+  if entries.get(end) is some(next) and (at == 0 or strength(entry.level) > to_next) {
+    return rule.side == :before and rule.anchor == next.letter and strength(rule.level) == to_next
+  }
+
+  if rule.level != entry.level { return false }
   if at == 0 {
-    return rule.side == :before and (entries.get(end) else source.first())?.letter == rule.anchor
+    return rule.side == :before and source.first()?.letter == rule.anchor
   }
 
   rule.side == :after and any anchor in 0..at {
@@ -187,7 +200,9 @@ proof fn target_obeys_rule(
   anchor = position(entries, rule.anchor)
   if end <= other { distances.gaps_join(entries, at, end, other) }
 
-  if at > 0 {
+  if rule.side == :before {
+    distances.gaps_join(entries, other, at, end)
+  } else {
     distances.gap_is_weaker(entries, anchor, at - 1, rule.level)
     distances.gaps_join(entries, other, anchor, at)
     distances.gaps_join(entries, anchor, other, at - 1)
@@ -218,6 +233,7 @@ proof fn rule_settles_its_letter(
 
   entries = target.entries
   more = rules + [rule]
+  prove rule.side == :after or rule.level != :same
   prove more[..more.size - 1] == rules
   prove position(entries, rule.letter) == at
   prove can_apply(source.entries, more)
