@@ -32,4 +32,7 @@
   exit code.
 - Consolidated rules depend only on the base and the resulting alphabet. They place no letter twice,
   and leave out comments. They aren't always the shortest possible.
+- When two letters pass each other, `compare` prefers to list as changed the one whose rules differ.
+  It doesn't list a letter that neither proposal places, unless a custom base joins that letter by =
+  to one that's changed.
 - `compare` counts places from 1 in the sorted lists. A word that moves can end up at the same place.

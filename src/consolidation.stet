@@ -7,6 +7,7 @@ import ./distances {
   can_apply, distance, distance_by_rules, gap, has_all_letters, has_letter, has_ruled_distances,
   is_defined, position, strength,
 }
+import ./history { placed_alike }
 import ./increasing { longest_increasing }
 import ./notation { Level, Rule }
 import ./word_order { agree_except, sorts_before, word_letters }
@@ -17,7 +18,8 @@ pub fn consolidate(base: Alphabet, target: Alphabet) -> Text {
   proved require has_all_letters(target.entries, base.entries)
   claim gives(base, result, target)
 
-  text = changes(base, target)
+  // No letter is preferred, so that any rules for one alphabet give the same text.
+  text = notation.write_rules(placing_rules(base, target, []))
   if not gives(base, text, target) { panic("the consolidated rules give another order") }
   text
 }
@@ -31,12 +33,12 @@ fn gives(base: Alphabet, text: Str, target: Alphabet) -> Bool {
 // The base never refuses the consolidated rules, and they order any two words as the target does.
 pub proof fn consolidated_rules_give_the_same_order(base: Alphabet, target: Alphabet) {
   require has_all_letters(target.entries, base.entries)
-  claim if placing_rules(base, target) returns rules {
+  claim if placing_rules(base, target, []) returns rules {
     can_apply(base.entries, rules)
       and if base.with_rules(rules) returns rebuilt { sort_alike(rebuilt.entries, target.entries) }
   }
 
-  if placing_rules(base, target) returns rules {
+  if placing_rules(base, target, []) returns rules {
     if base.with_rules(rules) returns rebuilt {
       same_rules_sort_alike(rebuilt.entries, target.entries, base.entries, rules)
     }
@@ -51,11 +53,11 @@ pub spec fn sort_alike(one: [Entry], other: [Entry]) -> Bool {
 
 // Writes a chain for each run of the target's letters that aren't already in place in the source.
 pub fn changes(source: Alphabet, target: Alphabet) -> Text {
-  notation.write_rules(placing_rules(source, target))
+  notation.write_rules(placing_rules(source, target, placed_alike(source, target)))
 }
 
 // Returns a rule for each of those letters, in the target's order.
-pub fn placing_rules(source: Alphabet, target: Alphabet) -> List<Rule> {
+pub fn placing_rules(source: Alphabet, target: Alphabet, preferred: [Set<Text>]) -> List<Rule> {
   claim can_apply(source.entries, result)
   claim every entry in target.entries { is_defined(source.entries, result, entry.letter) }
   claim has_ruled_distances(target.entries, source.entries, result)
@@ -68,7 +70,7 @@ pub fn placing_rules(source: Alphabet, target: Alphabet) -> List<Rule> {
   claim every rule in result { rule.side == :after or rule.level != :same }
 
   entries = target.entries
-  in_place = letters_in_place(source, target)
+  in_place = letters_in_place(source, target, preferred)
   spec kept = in_place
   var rules = List<Rule>(), start = 0
   for run, end in in_place + [entries.size] {
@@ -119,8 +121,9 @@ fn rule_in_run(source: Alphabet, entries: [Entry], start: Int, end: Int, at: Int
 // A letter that both alphabets have.
 data Shared { in_source: Int, in_target: Int }
 
-// Returns the positions in the target of the letters that need no rule.
-fn letters_in_place(source: Alphabet, target: Alphabet) -> List<Int> {
+// Returns the positions in the target of the letters that need no rule. Where there's a choice,
+// those in the first of the preferred sets stay, then those in the next, and then any others.
+fn letters_in_place(source: Alphabet, target: Alphabet, preferred: [Set<Text>]) -> List<Int> {
   claim can_all_stay(source, target, result)
 
   var common = List<Shared>()
@@ -137,39 +140,57 @@ fn letters_in_place(source: Alphabet, target: Alphabet) -> List<Int> {
   }
 
   var kept = List<Shared>()
-  in_order = longest_increasing(common.map(letter => letter.in_source))
-  proof shared_first_letter_is_chosen(source, target, common, in_order)
-  for done, at in in_order {
-    invariant every letter in kept { is_shared(source, target, letter) }
-    invariant every letter in kept {
-      every n in done..in_order.size {
-        letter.in_source < common[in_order[n]].in_source
-          and letter.in_target < common[in_order[n]].in_target
-      }
-    }
-
-    // Each kept letter follows the one before it by the same sign in both alphabets.
+  for letters in preferred {
     invariant is_chain(source, target, kept)
-    invariant if done > 0 and start_alike(source, target) { kept.size > 0 }
 
-    letter = common[at]
-    if can_stay(source, target, kept.last(), letter) { kept.push(letter) }
+    candidates = common.filter(shared => letters.has(target.entries[shared.in_target].letter))
+    keep_more(source, target, edit kept, candidates)
   }
 
+  keep_more(source, target, edit kept, common)
   proof chain_can_stay(source, target, kept)
   kept.map(letter => letter.in_target)
 }
 
-// A letter can stay if it's as far from the last one that stayed in both alphabets. But the
-// notation has no [before] for =, so one that follows an = needs an earlier equal to stay too.
-fn can_stay(source: Alphabet, target: Alphabet, last_kept: Shared?, letter: Shared) -> Bool {
-  proved require is_shared(source, target, letter)
-  proved require if last_kept is some(last) {
-    is_shared(source, target, last)
-      and last.in_source < letter.in_source
-      and last.in_target < letter.in_target
+// Adds each candidate that fits among the kept letters. A longest run of them that both alphabets
+// have in one order goes first, so that one letter which moved far can't shut out all it passed.
+fn keep_more(source: Alphabet, target: Alphabet, edit kept: List<Shared>, candidates: [Shared]) {
+  proved require is_chain(source, target, kept)
+  proved require every letter in candidates { is_shared(source, target, letter) }
+  claim is_chain(source, target, kept)
+  claim if candidates.first()?.in_target == 0 { kept.size > 0 }
+
+  for at in longest_increasing(candidates.map(letter => letter.in_source)) {
+    invariant is_chain(source, target, kept)
+
+    keep_if_fits(source, target, edit kept, candidates[at])
   }
 
+  for done, letter in candidates {
+    invariant is_chain(source, target, kept)
+    invariant if done > 0 and candidates[0].in_target == 0 { kept.size > 0 }
+
+    keep_if_fits(source, target, edit kept, letter)
+  }
+}
+
+fn keep_if_fits(source: Alphabet, target: Alphabet, edit kept: List<Shared>, letter: Shared) {
+  proved require is_chain(source, target, kept), is_shared(source, target, letter)
+  claim is_chain(source, target, kept)
+  claim if letter.in_target == 0 or (old kept).size > 0 { kept.size > 0 }
+
+  at = kept.partition_point(other => other.in_target < letter.in_target)
+  if can_follow(source, target, kept.get(at - 1), letter)
+      and (at == kept.size or can_follow(source, target, letter, kept[at])) {
+    kept.insert(at, letter)
+  }
+}
+
+// A letter can stay if it's as far after the last one that stays in both alphabets. But the
+// notation has no [before] for =, so one that follows an = needs an earlier equal to stay too.
+fn can_follow(source: Alphabet, target: Alphabet, last_kept: Shared?, letter: Shared) -> Bool {
+  proved require is_shared(source, target, letter)
+  proved require if last_kept is some(last) { is_shared(source, target, last) }
   claim result
     == if last_kept is some(last) {
       is_link(source, target, last, letter)
@@ -179,6 +200,7 @@ fn can_stay(source: Alphabet, target: Alphabet, last_kept: Shared?, letter: Shar
 
   level = target.entries[letter.in_target].level
   last = last_kept else return level != :same
+  if last.in_source >= letter.in_source or last.in_target >= letter.in_target { return false }
   apart = strongest(target.entries, last.in_target, letter.in_target)
   apart == strongest(source.entries, last.in_source, letter.in_source)
     and (level != :same or apart == :same)
@@ -203,7 +225,7 @@ fn strongest(entries: [Entry], from: Int, to: Int) -> Level {
 pub fn changed_letters(source: Alphabet, target: Alphabet) -> Set<Text> {
   claim agree_except(source.entries, target.entries, result)
 
-  kept = letters_in_place(source, target)
+  kept = letters_in_place(source, target, placed_alike(source, target))
   in_place = Set.of(kept.map(at => target.entries[at].letter))
   changed =
     Set.of((source.entries + target.entries).map(entry => entry.letter)).difference(in_place)

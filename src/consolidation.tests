@@ -103,3 +103,11 @@ test "a letter that neither proposal places never counts as changed" (
   placed = Set.of((shared_steps + old_steps + new_steps).map(step => copy step.letter.text))
   expect changed.difference(placed).is_empty()
 }
+
+test "no letter counts as changed when other rules give the same alphabet" (steps: List<Step>) {
+  base = Alphabet.parse(small_base)
+  original = applied(base, Model(steps).rules)
+  rebuilt = applied(base, consolidate(base, original))
+  expect changed_letters(original, rebuilt).is_empty()
+  expect changed_letters(rebuilt, original).is_empty()
+}

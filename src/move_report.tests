@@ -26,6 +26,12 @@ test "nor is a letter listed when both proposals have the same rule for it" {
   expect changes_between("&c < č <<< Č", "&c < č <<< Č &č < c <<< C") == "&č < c <<< C"
 }
 
+test "one rule that's moved past several others changes only its own letter" {
+  (first, last) = ("&z < å &z < ø &z < æ &z < ž", "&z < ø &z < æ &z < ž &z < å")
+  expect changes_between(first, last) == "&z < å"
+  expect changes_between(last, first) == "&ø < å"
+}
+
 test "an accent that goes before its letter is listed, and the letter isn't" {
   expect changes_between("&s < š <<< Š", "&[before 2]s << š <<< Š") == "&[before 2]s << š <<< Š"
 }

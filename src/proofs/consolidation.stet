@@ -22,7 +22,8 @@ spec fn is_link(source: Alphabet, target: Alphabet, last: Shared, next: Shared) 
 }
 
 spec fn is_chain(source: Alphabet, target: Alphabet, kept: [Shared]) -> Bool {
-  (kept.size == 0 or target.entries.get(kept[0].in_target)?.level != Level.same)
+  (every letter in kept { is_shared(source, target, letter) })
+    and (kept.size == 0 or target.entries.get(kept[0].in_target)?.level != Level.same)
     and every n in 1..kept.size { is_link(source, target, kept[n - 1], kept[n]) }
 }
 
@@ -51,27 +52,8 @@ spec fn can_all_stay(source: Alphabet, target: Alphabet, kept: [Int]) -> Bool {
     and (kept.size > 0 or not start_alike(source, target))
 }
 
-proof fn shared_first_letter_is_chosen(
-  source: Alphabet,
-  target: Alphabet,
-  common: [Shared],
-  in_order: [Int],
-) {
-  require every letter in common { is_shared(source, target, letter) }
-  require every j in 0..common.size {
-    every i in 0..j { common[i].in_target < common[j].in_target }
-  }
-
-  require if start_alike(source, target) { common.size > 0 and common[0].in_target == 0 }
-  require increasing.is_increasing(common.map(letter => letter.in_source), in_order)
-  require common.size == 0
-    or increasing.cannot_add(common.map(letter => letter.in_source), in_order, 0)
-  claim if start_alike(source, target) { in_order.size > 0 and in_order[0] == 0 }
-}
-
 proof fn chain_keeps_gaps(source: Alphabet, target: Alphabet, kept: [Shared], i: Int, j: Int) {
   require is_chain(source, target, kept), 0 <= i <= j < kept.size
-  require every letter in kept { is_shared(source, target, letter) }
   claim i == j or (kept[i].in_source < kept[j].in_source and kept[i].in_target < kept[j].in_target)
   claim gap(source.entries, kept[i].in_source, kept[j].in_source)
     == gap(target.entries, kept[i].in_target, kept[j].in_target)
@@ -85,8 +67,7 @@ proof fn chain_keeps_gaps(source: Alphabet, target: Alphabet, kept: [Shared], i:
 }
 
 proof fn chain_can_stay(source: Alphabet, target: Alphabet, chain: [Shared]) {
-  require is_chain(source, target, chain),
-    every letter in chain { is_shared(source, target, letter) }
+  require is_chain(source, target, chain)
   require chain.size > 0 or not start_alike(source, target)
   claim can_all_stay(source, target, chain.map(letter => letter.in_target))
 

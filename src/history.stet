@@ -1,0 +1,37 @@
+// When two letters swap places, the alphabets alone can't say which of them moved. The rules that
+// placed them can.
+import ./alphabet { Alphabet }
+import ./notation { Rule }
+
+// Returns sets of letters that both alphabets came by in the same way, starting with those that
+// have the best reason to count as unchanged.
+pub fn placed_alike(one: Alphabet, other: Alphabet) -> List<Set<Text>> {
+  var from_base = Set<Text>(), shared_rules = List<Rule>()
+  for entry in one.entries {
+    at = other.find(entry.letter) else continue
+    match (entry.placed_by, other.entries[at].placed_by) {
+      (none, none) => from_base.add(entry.letter)
+      (some(rule), some(twin)) if Rule { ..rule, line: twin.line } == twin =>
+        shared_rules.push(rule)
+      else => {}
+    }
+  }
+
+  // `&č <<< Č` may be in both proposals, and still move Č along with č.
+  [from_base, anchored_in(from_base, shared_rules), Set.of(shared_rules.map(rule => rule.letter))]
+}
+
+// Returns the letters whose anchors lead back to one of the roots. No two rules place one letter,
+// and none places a root.
+fn anchored_in(roots: Set<Text>, rules: [Rule]) -> Set<Text> {
+  var found = Set<Text>(), anchors = roots.keys()
+  while anchors.pop() is some(anchor) {
+    for rule in rules {
+      if rule.anchor != anchor { continue }
+      found.add(rule.letter)
+      anchors.push(rule.letter)
+    }
+  }
+
+  found
+}
