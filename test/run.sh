@@ -13,6 +13,16 @@ code=0
 test "$code" = 2
 grep -q 'no such file or folder' err
 
+# This is álgu as a Latin-1 terminal sends it.
+latin1=$(printf '\341lgu')
+for pair in "$latin1 beana" "beana $latin1"; do
+  code=0
+  "$PROGRAM" why rules $pair > out 2> err || code=$?
+  test "$code" = 2
+  test ! -s out
+  grep -q "isn't UTF-8" err
+done
+
 if [ -c /dev/full ]; then
   code=0
   "$PROGRAM" sort rules words > /dev/full 2> err || code=$?
