@@ -24,7 +24,7 @@ type Command =
   // put each rule in words, and show the alphabet that they give
   | explain(rules: cli.File)
   // say why one word comes before the other
-  | why(rules: cli.File, word: Text, other: Text)
+  | why(rules: cli.File, word: TypedWord, other: TypedWord)
   // show which words move between two sets of rules
   | compare(old_rules: cli.File, new_rules: cli.File, words: cli.FileOrDash?, Comparison)
   // apply these files in order, and write them as one set of rules
@@ -36,7 +36,14 @@ data Comparison {
 
 type RuleFiles = List<cli.File> where it.size > 0
 
+// An argument's bytes arrive as private-use characters if they aren't UTF-8.
+type TypedWord = Text where system.raw_name_bytes(it).utf8() is not none, "isn't UTF-8"
+
 Options is cli.Cli { base as "--base FILE", command as "COMMAND" }
+
+fn as_typed(word: TypedWord) -> Text {
+  system.raw_name_bytes(word).into_text() else panic("a TypedWord is UTF-8")
+}
 
 // Something is wrong in a file. The message says where.
 data Mistake { message: Text }
@@ -110,6 +117,10 @@ fn explain_file(base: Alphabet, file: cli.File) -> Text {
   in_file(file, () => rule_report.explain_rules(base, notation.parse_rules(text)))
 }
 
+fn explain_words(base: Alphabet, rules: cli.File, word: Str, other: Str) -> Text {
+  word_report.explain_order(apply_file(base, rules), word, other)
+}
+
 fn compare_files(
   base: Alphabet,
   old_rules: cli.File,
@@ -137,7 +148,7 @@ fn run(options: Options) -> Text {
   match options.command {
     :sort(rules, words) => sort_list(base, rules, words?.file())
     :explain(rules) => explain_file(base, rules)
-    :why(rules, word, other) => word_report.explain_order(apply_file(base, rules), word, other)
+    :why(rules, word, other) => explain_words(base, rules, as_typed(word), as_typed(other))
     :compare(old_rules, new_rules, words, comparison) =>
       compare_files(base, old_rules, new_rules, words?.file(), comparison.all)
     :consolidate(files) => consolidate_files(base, files)

@@ -23,6 +23,9 @@ for pair in "$latin1 beana" "beana $latin1"; do
   grep -q "isn't UTF-8" err
 done
 
+# U+10FEE1 is a real character too, though it's what that á arrives as.
+"$PROGRAM" why rules "$(printf '\364\217\273\241')" b | grep -qF 'b < \U0010FEE1,'
+
 if [ -c /dev/full ]; then
   code=0
   "$PROGRAM" sort rules words > /dev/full 2> err || code=$?
