@@ -152,6 +152,13 @@ test "why explains a pair, whichever is given first" with scenarios {
   })
 }
 
+test "why warns of an undefined character, even if it doesn't decide" with scenarios {
+  with_tool(() => {
+    expect run_command("why now b\u{30c}a c").stderr
+      == "alphabet: warning: not in the alphabet of now, so put after all its letters: \\u030C\n"
+  })
+}
+
 test "compare shows the rules that differ, and the words that move" with scenarios {
   with_tool(() => {
     write_file("new", "&z < č <<< Č\n&a < á <<< Á")
