@@ -159,6 +159,22 @@ test "why warns of an undefined character, even if it doesn't decide" with scena
   })
 }
 
+test "every command that orders words warns as sort does" (
+  steps: List<Step>,
+  a: Spelling,
+  b: Spelling,
+) with scenarios {
+  // The words go on a command line, so they have no space, quote or leading hyphen.
+  words = spell([a, b]).map(word => "b" + word.replace(" ", "-").replace("'", "x"))
+  with_tool(() => {
+    write_file("rules", Model(steps).rules)
+    write_file("pair", as_lines(words))
+    warning = run_command("sort --base small rules pair").stderr
+    expect run_command("why --base small rules {words[0]} {words[1]}").stderr == warning
+    expect run_command("compare --base small rules rules pair").stderr == warning + warning
+  })
+}
+
 test "compare shows the rules that differ, and the words that move" with scenarios {
   with_tool(() => {
     write_file("new", "&z < č <<< Č\n&a < á <<< Á")
