@@ -118,7 +118,9 @@ fn explain_file(base: Alphabet, file: cli.File) -> Text {
 }
 
 fn explain_words(base: Alphabet, rules: cli.File, word: Str, other: Str) -> Text {
-  word_report.explain_order(apply_file(base, rules), word, other)
+  alphabet = apply_file(base, rules)
+  warn_of_undefined(rules, Collator(alphabet), [word, other])
+  word_report.explain_order(alphabet, word, other)
 }
 
 fn compare_files(
