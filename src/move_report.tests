@@ -36,6 +36,17 @@ test "an accent that goes before its letter is listed, and the letter isn't" {
   expect changes_between("&s < š <<< Š", "&[before 2]s << š <<< Š") == "&[before 2]s << š <<< Š"
 }
 
+// Every word is listed, as long as some start with a and the rest with b.
+fn report_of_moving_a(spellings: [Str]) -> Text {
+  latin = Alphabet.latin()
+  describe_moves(latin, latin.with_rules(notation.parse_rules("&z < a")), spellings, true)
+}
+
+test "one very long entry doesn't widen the other rows" {
+  report = report_of_moving_a(["a", "a".repeat(10_000), "b"])
+  expect report.lines()[7] == "a       1    2  after b  b < a    a < b"
+}
+
 // Says why `first` is ahead of `second` now, and why it was behind before.
 fn reasons(earlier: Model, later: Model, first: Str, second: Str) -> List<Text> {
   [later.reason(first, second)?.1 else "a tie", earlier.reason(second, first)?.1 else "a tie"]
