@@ -47,6 +47,13 @@ test "one very long entry doesn't widen the other rows" {
   expect report.lines()[7] == "a       1    2  after b  b < a    a < b"
 }
 
+// The long entry may move, shift, or be the one that all the others pass.
+test "an entry's length adds to the report only once" (starts_with_a: List<Bool>) {
+  long = each("a", "b") + each("z", "\u{30c}").repeat(5_000)
+  words = starts_with_a.map(is_a => if is_a { "a" } else { "b" }) + ["a", "b", long]
+  expect report_of_moving_a(words).size <= long.size + 200 * words.size
+}
+
 // Says why `first` is ahead of `second` now, and why it was behind before.
 fn reasons(earlier: Model, later: Model, first: Str, second: Str) -> List<Text> {
   [later.reason(first, second)?.1 else "a tie", earlier.reason(second, first)?.1 else "a tie"]

@@ -29,3 +29,10 @@ test "the alphabet that's shown can be used as a base" (steps: List<Step>) {
   expect shown.lines().size > 1
   expect Alphabet.parse(shown).text() == alphabet.text()
 }
+
+test "one very long letter doesn't widen the other rules' rows" (steps: List<Step>) {
+  rules = Model(steps).rules
+  count = rules.lines().size
+  expect explained("{rules}&a < {"x".repeat(5_000)}").lines()[..count]
+    == explained(rules).lines()[..count]
+}
