@@ -36,3 +36,5 @@
   It doesn't list a letter that neither proposal places, unless a custom base joins that letter by =
   to one that's changed.
 - `compare` counts places from 1 in the sorted lists. A word that moves can end up at the same place.
+- In `compare`'s and `explain`'s tables, a row with a cell of over 120 characters isn't lined up.
+  The word that a row has passed is named by its first 60 characters, and … if it has more.

@@ -1,7 +1,7 @@
 // Shows what changes between two proposals, in the alphabet and in a list of words.
-import unicode
 import ./alphabet { Alphabet }
 import ./collator { Collator }
+import ./columns
 import ./consolidation
 import ./moves { Placed }
 import ./notation { written }
@@ -31,15 +31,15 @@ pub fn describe_moves(
     rows.push(cells + change_cells(old_collator, new_collator, word))
   }
 
-  listing = if moved == 0 { "" } else { "\n" + unicode.format_table(rows, [:left, :right, :right]) }
+  listing = if moved == 0 { "" } else { "\n" + columns.format(rows, [:left, :right, :right]) }
   "{alphabet_changes(old_alphabet, new_alphabet)}\n{summary(moved, shifted, words.size)}\n{listing}"
 }
 
 fn change_cells(old_collator: Collator, new_collator: Collator, word: Placed) -> List<Text> {
   (passing, now_first, now_second) = match word.change {
     :stays => return ["shifts"]
-    :now_after(other) => ("after {other}", other, word.spelling)
-    :now_before(other) => ("before {other}", word.spelling, other)
+    :now_after(other) => ("after {shortened(other)}", other, word.spelling)
+    :now_before(other) => ("before {shortened(other)}", word.spelling, other)
   }
 
   [
@@ -47,6 +47,14 @@ fn change_cells(old_collator: Collator, new_collator: Collator, word: Placed) ->
     short_reason(new_collator, now_first, now_second),
     short_reason(old_collator, now_second, now_first),
   ]
+}
+
+const max_name_characters = 60
+
+// Any number of rows may name the same entry, so they give only the start of a long one.
+fn shortened(spelling: Str) -> Text {
+  start = spelling.first_chars(max_name_characters)
+  if start.size == spelling.size { start } else { "{start}…" }
 }
 
 fn summary(moved: Int, shifted: Int, total: Int) -> Text {

@@ -1,3 +1,4 @@
+import unicode
 import ./model { Model, Step, short_words, small_base }
 
 fn applied(model: Model) -> Alphabet {
@@ -45,6 +46,13 @@ fn report_of_moving_a(spellings: [Str]) -> Text {
 test "one very long entry doesn't widen the other rows" {
   report = report_of_moving_a(["a", "a".repeat(10_000), "b"])
   expect report.lines()[7] == "a       1    2  after b  b < a    a < b"
+  expect report.lines()[8] == "{"a".repeat(10_000)}  2  3  after b  b < a  a < b"
+}
+
+test "a row names at most 60 characters of the word that it passed" {
+  name = "b" + "č".repeat(59)
+  expect report_of_moving_a(["a", name]).contains(" after {name} ")
+  expect report_of_moving_a(["a", name + "č"]).contains(" after {name}… ")
 }
 
 // The long entry may move, shift, or be the one that all the others pass.

@@ -1,6 +1,7 @@
 // Explains a file of rules in words.
 import unicode
 import ./alphabet { Alphabet }
+import ./columns
 import ./notation { Rule, written }
 
 const line_width = 78
@@ -13,7 +14,7 @@ pub fn explain_rules(base: Alphabet, rules: [Rule]) -> Text {
     rows.push(["line {rule.line}", rule.text(), meaning(rule, is_move)])
   }
 
-  listing = if rules.is_empty() { "There are no rules.\n" } else { unicode.format_table(rows, []) }
+  listing = if rules.is_empty() { "There are no rules.\n" } else { columns.format(rows, []) }
   "{listing}\nThe resulting alphabet:\n{wrapped_chain(alphabet)}"
 }
 
