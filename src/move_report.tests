@@ -62,6 +62,11 @@ test "an entry's length adds to the report only once" (starts_with_a: List<Bool>
   expect report_of_moving_a(words).size <= long.size + 200 * words.size
 }
 
+test "the table loses no character of a spelling" {
+  expect report_of_moving_a(["a\u{200e}b", "b\tc"]).lines()[6..]
+    == [`b\u0009c    2    1  shifts`, `a\u200Eb    1    2  after b\u0009c  b < a    a < b`]
+}
+
 // Says why `first` is ahead of `second` now, and why it was behind before.
 fn reasons(earlier: Model, later: Model, first: Str, second: Str) -> List<Text> {
   [later.reason(first, second)?.1 else "a tie", earlier.reason(second, first)?.1 else "a tie"]
