@@ -67,6 +67,25 @@ test "the table loses no character of a spelling" {
     == [`b\u0009c    2    1  shifts`, `a\u200Eb    1    2  after b\u0009c  b < a    a < b`]
 }
 
+test "both reports give each character of a spelling, or else its code" (drawn: Char) {
+  c = each(drawn, '\u{1b}', '\u{61c}', '\u{200f}', '\u{202e}')
+  code = Int(c).hex(if Int(c) > 0xffff { 8 } else { 4 }).upper_ascii()
+  shown = if not c.is_unsafe_to_print() {
+    "{c}"
+  } else if code.size == 4 {
+    `\u` + code
+  } else {
+    `\U` + code
+  }
+
+  (a, b) = ("a-{c}-", "b-{c}-")
+  moved_row = report_of_moving_a([a, b]).lines()[7]
+  expect moved_row.starts_with("a-{shown}- ") and moved_row.contains(" after b-{shown}- ")
+  lines = word_report.explain_order(Alphabet.latin(), a, b).lines()
+  expect lines[0] == "a-{shown}- comes before b-{shown}-."
+  expect lines[2].starts_with("  a-{shown}-:") and lines[3].starts_with("  b-{shown}-:")
+}
+
 // Says why `first` is ahead of `second` now, and why it was behind before.
 fn reasons(earlier: Model, later: Model, first: Str, second: Str) -> List<Text> {
   [later.reason(first, second)?.1 else "a tie", earlier.reason(second, first)?.1 else "a tie"]
