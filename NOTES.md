@@ -38,3 +38,4 @@
 - `compare` counts places from 1 in the sorted lists. A word that moves can end up at the same place.
 - In `compare`'s and `explain`'s tables, a row with a cell of over 120 characters isn't lined up.
   The word that a row has passed is named by its first 60 characters, and … if it has more.
+- `why` and `compare` show a word's control characters and direction marks as codes, like \u0009.

@@ -4,7 +4,7 @@ import ./collator { Collator }
 import ./columns
 import ./consolidation
 import ./moves { Placed }
-import ./notation { written }
+import ./notation { printable, written }
 import ./word_report { short_reason }
 
 pub fn describe_moves(
@@ -27,7 +27,7 @@ pub fn describe_moves(
       continue
     }
 
-    cells: List<Text> = [word.spelling, "{word.old_place + 1}", "{place + 1}"]
+    cells: List<Text> = [printable(word.spelling), "{word.old_place + 1}", "{place + 1}"]
     rows.push(cells + change_cells(old_collator, new_collator, word))
   }
 
@@ -54,7 +54,7 @@ const max_name_characters = 60
 // Any number of rows may name the same entry, so they give only the start of a long one.
 fn shortened(spelling: Str) -> Text {
   start = spelling.first_chars(max_name_characters)
-  if start.size == spelling.size { start } else { "{start}…" }
+  printable(start) + if start.size < spelling.size { "…" } else { "" }
 }
 
 fn summary(moved: Int, shifted: Int, total: Int) -> Text {

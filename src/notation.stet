@@ -160,6 +160,16 @@ fn escape(c: Char) -> Text {
   if code <= 0xffff { `\u` + code.hex(4).upper_ascii() } else { `\U` + code.hex(8).upper_ascii() }
 }
 
+// Writes a word for a report. A character that a terminal would act on is given by its code.
+pub fn printable(spelling: Str) -> Text {
+  var text = ""
+  for c in spelling.chars {
+    if c.is_unsafe_to_print() { text.add(escape(c)) } else { text.push_char(c) }
+  }
+
+  text
+}
+
 // Writes a letter so that it can be seen, and reads back as the same letter.
 pub fn written(letter: Str) -> Text {
   var text = ""

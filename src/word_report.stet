@@ -1,9 +1,8 @@
 // Explains why one word comes before another.
-import printf
 import unicode
 import ./alphabet { Alphabet }
 import ./collator { Collator, ranks_order_letters }
-import ./notation { written }
+import ./notation { printable, written }
 import ./ranks { Difference, Rank, deciding_difference, precedes }
 import ./word_order { decides, sorts_before, word_letters }
 
@@ -89,11 +88,10 @@ pub fn explain_order(alphabet: Alphabet, one: Str, other: Str) -> Text {
     + origin(alphabet, second.letters.get(difference.at))
 }
 
-fn printable(spelling: Str) -> Text { printf.replace_control_chars(spelling) }
-
 // Shows each word's letters in columns, with a mark under the ones that decide.
 fn letter_table(first: Reading, second: Reading, marked: Size?) -> Text {
-  var rows = [first, second].map(word => ["", "{word.spelling}:"] + word.letters.map(written))
+  var rows =
+    [first, second].map(word => ["", "{printable(word.spelling)}:"] + word.letters.map(written))
   if marked is some(at) { rows.push(List.filled(2 + at, "") + ["^"]) }
   unicode.format_table(rows, [])
 }
