@@ -10,7 +10,7 @@ import ./distances {
 import ./history { placed_alike }
 import ./increasing { longest_increasing }
 import ./notation { Level, Rule }
-import ./word_order { agree_except, sorts_before, word_letters }
+import ./word_order { agree_except, sorting_distance, sorts_before, word_letters }
 
 // Returns rules that turn the base into the target. The rules are proved right, but writing and
 // reading them isn't, so the text is read back on every call.
@@ -53,7 +53,11 @@ pub spec fn sort_alike(one: [Entry], other: [Entry]) -> Bool {
 
 // Writes a chain for each run of the target's letters that aren't already in place in the source.
 pub fn changes(source: Alphabet, target: Alphabet) -> Text {
-  notation.write_rules(placing_rules(source, target, placed_alike(source, target)))
+  notation.write_rules(changing_rules(source, target))
+}
+
+fn changing_rules(source: Alphabet, target: Alphabet) -> List<Rule> {
+  placing_rules(source, target, placed_alike(source, target))
 }
 
 // Returns a rule for each of those letters, in the target's order.
@@ -224,11 +228,21 @@ fn strongest(entries: [Entry], from: Int, to: Int) -> Level {
 // Returns the letters that `changes` places, and those that only the source has.
 pub fn changed_letters(source: Alphabet, target: Alphabet) -> Set<Text> {
   claim agree_except(source.entries, target.entries, result)
+  claim if changing_rules(source, target) returns rules {
+    every letter: Text {
+      result.has(letter)
+        == ((any rule in rules { rule.letter == letter })
+          or (has_letter(source.entries, letter) and not has_letter(target.entries, letter)))
+    }
+  }
 
-  kept = letters_in_place(source, target, placed_alike(source, target))
-  in_place = Set.of(kept.map(at => target.entries[at].letter))
-  changed =
-    Set.of((source.entries + target.entries).map(entry => entry.letter)).difference(in_place)
-  proof kept_letters_agree(source, target, kept, changed)
+  rules = changing_rules(source, target)
+  var changed = Set<Text>()
+  for rule in rules { changed.add(rule.letter) }
+  for entry in source.entries {
+    if target.find(entry.letter) is none { changed.add(entry.letter) }
+  }
+
+  proof unplaced_letters_agree(source.entries, target.entries, rules, changed)
   changed
 }
