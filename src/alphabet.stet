@@ -1,5 +1,8 @@
 // An alphabet is a chain of letters, and rules add letters to it or move them.
-import ./distances { can_apply, follows_rules, has_letter, has_no_repeats, is_placed, keeps_others }
+import ./distances {
+  can_apply, follows_rules, has_letter, has_no_repeats, has_origin, is_placed, keeps_others,
+  records_rule,
+}
 import ./notation { Level, Rule, written }
 
 // `level` is how the letter differs from the one before it, and is :letter for the first.
@@ -70,6 +73,7 @@ pub fn Alphabet.apply(edit self, rule: Rule) {
   claim fails == (rule.letter == rule.anchor or not has_letter(old @entries, rule.anchor))
   claim if succeeds { is_placed(@entries, rule) }
   claim keeps_others(old @entries, @entries, rule.letter)
+  claim if succeeds { records_rule(old @entries, @entries, rule) }
 
   if @find(rule.anchor) is none {
     fail rule_error(rule, "{written(rule.anchor)} isn't in the alphabet yet, so it can't follow &")
@@ -91,6 +95,7 @@ fn remove_entry(edit entries: List<Entry>, at: Int) {
   claim has_no_repeats(entries) and (entries.is_empty() or entries[0].level == :letter)
   claim not has_letter(entries, (old entries)[at].letter)
   claim keeps_others(old entries, entries, (old entries)[at].letter)
+  claim every entry in entries { has_origin(old entries, entry) }
 
   removed = entries.remove(at)
   if at < entries.size and removed.level.outranks(entries[at].level) {
@@ -109,6 +114,7 @@ fn insert_entry(edit entries: List<Entry>, anchor_at: Int, rule: Rule) {
   claim has_no_repeats(entries) and entries.size > 0 and entries[0].level == :letter
   claim keeps_others(old entries, entries, rule.letter)
   claim is_placed(entries, rule)
+  claim records_rule(old entries, entries, rule)
 
   entry = Entry { letter: rule.letter, level: rule.level, placed_by: rule }
   match rule.side {

@@ -75,6 +75,19 @@ pub spec fn keeps_others(was: [Entry], now: [Entry], letter: Str) -> Bool {
   }
 }
 
+pub spec fn has_origin(entries: [Entry], entry: Entry) -> Bool {
+  any other in entries {
+    other.letter == entry.letter and other.placed_by == entry.placed_by
+  }
+}
+
+// The rule's letter names that rule as its origin, and every other letter keeps its own.
+pub spec fn records_rule(was: [Entry], now: [Entry], rule: Rule) -> Bool {
+  every entry in now {
+    if entry.letter == rule.letter { entry.placed_by == rule } else { has_origin(was, entry) }
+  }
+}
+
 // The base has this letter, or one of the rules places it.
 pub spec fn is_defined(base: [Entry], rules: [Rule], letter: Str) -> Bool {
   has_letter(base, letter) or any rule in rules { rule.letter == letter }
