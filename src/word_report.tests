@@ -1,4 +1,4 @@
-import ./model { Model, Spelling, Step, short_words, small_base, spell }
+import ./model { Letter, Model, Spelling, Step, short_words, shown, small_base, spell }
 
 fn why(one: Str, other: Str) -> Text {
   rules = notation.parse_rules("&e << é <<< É\n&h < ch\n&v = w")
@@ -53,12 +53,44 @@ test "any two texts can be explained, with nothing that's unsafe to print" (a: T
   expect why(a, b).char_list().all(c => c == '\n' or not c.is_unsafe_to_print())
 }
 
+// The model's rules have a line each, which ends with a space and the letter that it places.
+fn models_origin(expected: Model, letter: Str) -> Text {
+  if not expected.numbers.has(letter) { return "isn't in the alphabet" }
+  forms = Letter.all.filter(form => form.text == letter)
+  at = expected.rules.lines()
+      .find_last_where(line => forms.any(form => line.ends_with(" {form.typed}")))
+    else return "is from the base alphabet"
+  "was placed by line {at + 1}:"
+}
+
+// Returns how each line starts after the one that says that the letters at `decided_at` decide.
+fn models_details(expected: Model, words: [Text], decided_at: Int) -> List<Text> {
+  letters = words.map(word => expected.split(word))
+  var starts = List<Text>()
+  for at in 0..decided_at {
+    pair = expected.sorted([letters[0][at], letters[1][at]])
+    (_, reason) = expected.reason(pair[0], pair[1]) else continue
+    level = if reason.contains("<<<") { "case" } else { "accent" }
+    starts.push("That outranks the {level} difference at letter {at + 1} ({reason}).")
+  }
+
+  for word in letters {
+    letter = word.get(decided_at) else continue
+    starts.push("  {shown(letter)} {models_origin(expected, letter)}")
+  }
+
+  starts
+}
+
 fn expect_models_verdict(expected: Model, alphabet: Alphabet, a: Str, b: Str) {
   words = expected.sorted([a, b])
   report = explain_order(alphabet, a, b)
   if expected.reason(words[0], words[1]) is some((at, reason)) {
     expect report.starts_with("{words[0]} comes before {words[1]}.")
     expect report.lines()[6].starts_with("Letter {at + 1} decides: {reason}, ")
+    details = models_details(expected, words, at)
+    expect report.lines().size == 7 + details.size
+    for index, start in details { expect report.lines()[7 + index].starts_with(start) }
   } else {
     expect report.starts_with("{words[0]} and {words[1]} tie")
   }
