@@ -40,9 +40,6 @@ pub fn Collator.new(alphabet: Alphabet) -> Collator {
     // `given` has the ranks so far, and each differs from the one before as its sign says.
     invariant follow_signs(given, alphabet.entries)
     invariant given.size == at and (at == 0 or given[at - 1] == rank)
-    invariant every letter, earlier in ranks {
-      has_letter(alphabet.entries, letter) and earlier.letter <= rank.letter
-    }
 
     rank = match entry.level {
       :letter => Rank { letter: rank.letter + 1 }

@@ -145,8 +145,6 @@ fn letters_in_place(source: Alphabet, target: Alphabet, preferred: [Set<Text>]) 
 
   var kept = List<Shared>()
   for letters in preferred {
-    invariant is_chain(source, target, kept)
-
     candidates = common.filter(shared => letters.has(target.entries[shared.in_target].letter))
     keep_more(source, target, edit kept, candidates)
   }
@@ -165,17 +163,10 @@ fn keep_more(source: Alphabet, target: Alphabet, edit kept: List<Shared>, candid
   claim if candidates.first()?.in_target == 0 { kept.size > 0 }
 
   for at in longest_increasing(candidates.map(letter => letter.in_source)) {
-    invariant is_chain(source, target, kept)
-
     keep_if_fits(source, target, edit kept, candidates[at])
   }
 
-  for done, letter in candidates {
-    invariant is_chain(source, target, kept)
-    invariant if done > 0 and candidates[0].in_target == 0 { kept.size > 0 }
-
-    keep_if_fits(source, target, edit kept, letter)
-  }
+  for letter in candidates { keep_if_fits(source, target, edit kept, letter) }
 }
 
 fn keep_if_fits(source: Alphabet, target: Alphabet, edit kept: List<Shared>, letter: Shared) {

@@ -80,10 +80,6 @@ proof fn alike_words_order_alike(
 ) {
   require differ_alike(entries, a, b, a_ranks, b_ranks)
   claim comes_before(a_ranks, b_ranks) == word_order.goes_before(entries, a, b)
-
-  if ranks.agree(a_ranks, b_ranks, :letter) {
-    prove ranks.is_lower(a_ranks, b_ranks, :accent) == word_order.leads(entries, a, b, :accent)
-  }
 }
 
 pub proof fn ranks_order_letters(

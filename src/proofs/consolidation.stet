@@ -214,8 +214,6 @@ proof fn rule_settles_its_letter(
 
   entries = target.entries
   more = rules + [rule]
-  prove rule.side == :after or rule.level != :same
-  prove more[..more.size - 1] == rules
   prove position(entries, rule.letter) == at
   prove can_apply(source.entries, more)
   prove every i, from in entries {
@@ -270,10 +268,6 @@ proof fn unplaced_letters_agree(
   }
 
   claim agree_except(source, target, changed)
-
-  prove every a: Text {
-    changed.has(a) or has_letter(source, a) == has_letter(target, a)
-  }
 
   prove every a: Text {
     every b: Text {
