@@ -7,6 +7,14 @@
 - **What is the base alphabet?** The spec doesn't give one. It's space, hyphen, apostrophe, full
   stop, 0 to 9, and a to z with each capital after its small letter. `--base` names another.
 - **Should hyphens and spaces be skipped, as some dictionaries do?** Here they count as letters.
+- **Should invisible characters in a word be skipped?** A soft hyphen, or a byte-order mark where two
+  lists were joined, counts as an undefined character. So it moves its word, with a warning.
+- **Should a letter still match when it carries a further mark?** Words are matched in Unicode's
+  composed form. There á with a dot below is ạ and an acute, so a rule for á doesn't reach it, and
+  the command warns. The alternative is to match á and skip over the dot, as CLDR does.
+- **Should consolidated rules keep the letters that their authors moved?** They depend only on the
+  alphabet, so `&b < a <<< A` is written as `&9 < b <<< B`. The order is the same, but `compare` then
+  takes b for the letter that this file moves.
 
 ## Rules that must always hold
 1. A letter difference anywhere in a word outranks accent differences, which outrank case.

@@ -29,7 +29,8 @@ about a word that starts with a hyphen, put `--` before the words.
 
 Files are UTF-8. A word list has a word on each line, and is read from standard input if you name
 none. The exit code is 1 for a mistake in a file, which is reported with its line, 2 for a wrong
-command line or a file that can't be read, and 3 if the output couldn't be written.
+command line or a file that can't be read, and 3 if the output couldn't be written. If the output's
+reader goes away, as with `| head`, it's 141.
 
 ## Writing rules
 
@@ -49,7 +50,7 @@ The notation is a part of CLDR's. Rules apply in order, and may run over several
 - A letter difference anywhere in a word outranks accent differences, which outrank case. Words that
   tie stay in the list's order.
 - The longest defined sequence is matched first. It doesn't matter whether č is stored as one
-  character or as c and a caron, and a word is printed as it was stored.
+  character or as c and a caron, and `sort` prints a word as it was stored.
 - A rule places just the form that it names, so name the capitals too.
 - What follows `&` has to be one letter of the alphabet so far. CLDR's expansions, such as
   `&ae << æ`, and its other options are refused.
@@ -69,7 +70,8 @@ Proved:
 - **Rules.** A rule puts its letter on the side of its anchor that it says, differing by its sign,
   with only the anchor's weaker forms between them. All the other letters keep their order, and
   differ from each other by as much as before. A list of rules gives the alphabet that they call for
-  in turn, and is refused just when an anchor isn't defined yet or is the rule's own letter.
+  in turn, and is refused just when an anchor isn't defined yet or is the rule's own letter. Applying
+  a rule records it as the origin of its letter, and of no other.
 - **Splitting.** A word is split into the longest defined letter at each point, or one character
   where there's none, and no character is lost.
 - **Sorting.** The same spellings come back, each as often as it was given, in the alphabet's order:
@@ -79,8 +81,9 @@ Proved:
   the place and the level that it finds are those of the difference that decides.
 - **Comparing.** Each word's old and new places are those in the two sorted lists. The words that
   stay keep their order. A word that moves has a changed letter, and has really passed the word that
-  it names, which stays. The letters that don't count as changed sort alike in both alphabets. That
-  no more count as changed than those that the report lists is only tested.
+  it names, which stays. The changed letters are just those that get a rule in the report, or that
+  only the old alphabet has, and all the others sort alike in both alphabets. Which of two letters
+  counts as changed when they pass each other is only tested.
 - **Consolidating.** The consolidated rules apply to the base without a refusal, place no letter
   twice, and order any two words as the originals' alphabet does. This stops before they're written
   as text.
@@ -90,6 +93,7 @@ with the alphabet that the originals give. If they differed, the command would s
 
 Only tested: reading and writing the notation, the built-in base alphabet, reading word lists,
 passing the right files to the proved code, the warning, and the wording of all output, including
-the reasons in `compare`'s table. The order, the warning, the deciding letters, `compare`'s table and
-the consolidated text are compared with a separate plain model, on generated rules and words that
-have punctuation and accents typed apart from their letters. The rest is tested mostly on examples.
+the reasons in `compare`'s table. The order, the warning, the letters and lines that `why` names,
+`compare`'s table and the consolidated text are compared with a separate plain model, on generated
+rules and words that have punctuation and accents typed apart from their letters. The rest is tested
+mostly on examples.
