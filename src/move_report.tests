@@ -79,7 +79,9 @@ test "both reports give each character of a spelling, or else its code" (drawn: 
   }
 
   (a, b) = ("a-{c}-", "b-{c}-")
-  moved_row = report_of_moving_a([a, b]).lines()[7]
+
+  // If c is a, both words have the changed letter. The one that's listed twice then stays.
+  moved_row = report_of_moving_a([a, b, b]).lines()[8]
   expect moved_row.starts_with("a-{shown}- ") and moved_row.contains(" after b-{shown}- ")
   lines = word_report.explain_order(Alphabet.latin(), a, b).lines()
   expect lines[0] == "a-{shown}- comes before b-{shown}-."
