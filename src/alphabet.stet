@@ -1,18 +1,21 @@
-// An alphabet is a chain of letters, and rules add letters to it or move them.
-import ./distances {
-  can_apply, follows_rules, has_letter, has_no_repeats, has_origin, is_placed, keeps_others,
-  records_rule,
-}
-import ./notation { Level, Rule, written }
+// An alphabet is a chain of letters, and rules add letters to it, move them or skip them.
+import ./distances { has_letter, has_no_repeats, has_origin, is_placed, keeps_others, records_rule }
+import ./notation { Level, Rule, Skip, Statement, written }
+import ./rule_files { can_follow_statements, follows_statements }
 
 // `level` is how the letter differs from the one before it, and is :letter for the first.
 // `placed_by` is the last rule that placed it, or none if it's where the base alphabet has it.
 pub data Entry { letter: Text, level: Level, placed_by: Rule? = none } where not letter.is_empty()
 
-pub type Alphabet { pub readonly entries: List<Entry> }
+// The characters that are skipped, each with the line of the last rule that skipped it.
+pub type Marks = Map<Text, Int>
+
+pub type Alphabet { pub readonly entries: List<Entry>, pub readonly marks: Marks = Map() }
   // It has at least one letter, and none twice.
   claim @entries.size > 0 and @entries[0].level == :letter
   claim has_no_repeats(@entries)
+  // Nothing is both a letter and a mark.
+  claim every mark: Text { not (@marks.has(mark) and has_letter(@entries, mark)) }
 
 pub data RuleError { line: Int, message: Text }
 
@@ -29,6 +32,8 @@ pub fn Alphabet.latin() -> Alphabet {
 
 // Reads a base alphabet, such as `a <<< A < b <<< B`.
 pub fn Alphabet.parse(text: Str) -> Alphabet {
+  claim if succeeds { result.marks.is_empty() }
+
   (first, rules) = notation.parse_chain(text)
   var entries: List<Entry> = [Entry { letter: first, level: :letter }], seen = Set.of([first])
   for rule in rules {
@@ -53,16 +58,23 @@ pub fn Alphabet.find(self, letter: Str) -> Int? {
   @entries.find_where(entry => entry.letter == letter)
 }
 
+// Returns the marks in Unicode order.
+pub fn Alphabet.sorted_marks(self) -> List<Text> { @marks.keys().sorted() }
+
 // Applies the rules in order.
-pub fn Alphabet.with_rules(take self, rules: [Rule]) -> Alphabet {
-  claim succeeds == can_apply(old @entries, rules)
-  claim if succeeds { follows_rules(result.entries, old @entries, rules) }
+pub fn Alphabet.with_rules(take self, statements: [Statement]) -> Alphabet {
+  claim succeeds == can_follow_statements(old @entries, statements)
+  claim if succeeds { follows_statements(result, old self, statements) }
 
   var alphabet = self
-  for at, rule in rules {
-    invariant follows_rules(alphabet.entries, old @entries, rules[..at])
+  for at, statement in statements {
+    invariant can_follow_statements(old @entries, statements[..at])
+    invariant follows_statements(alphabet, old self, statements[..at])
 
-    alphabet.apply(rule)
+    match statement {
+      :place(rule) => alphabet.apply(rule)
+      :skip(skip) => alphabet.skip(skip)
+    }
   }
 
   alphabet
@@ -74,6 +86,11 @@ pub fn Alphabet.apply(edit self, rule: Rule) {
   claim if succeeds { is_placed(@entries, rule) }
   claim keeps_others(old @entries, @entries, rule.letter)
   claim if succeeds { records_rule(old @entries, @entries, rule) }
+  claim keeps_other_marks(old @marks, @marks, rule.letter)
+
+  if @marks.has(rule.anchor) {
+    fail rule_error(rule, "{written(rule.anchor)} is skipped, so it can't follow &")
+  }
 
   if @find(rule.anchor) is none {
     fail rule_error(rule, "{written(rule.anchor)} isn't in the alphabet yet, so it can't follow &")
@@ -87,6 +104,31 @@ pub fn Alphabet.apply(edit self, rule: Rule) {
 
   anchor_at = @find(rule.anchor) else panic("only another letter was removed")
   insert_entry(edit @entries, anchor_at, rule)
+  @marks.swap_remove(rule.letter)
+}
+
+pub fn Alphabet.skip(edit self, skip: Skip) {
+  claim if fails { identical(self, old self) }
+  claim fails == every entry in old @entries { entry.letter == skip.mark }
+  claim if succeeds { @marks.get(skip.mark) == skip.line }
+  claim keeps_others(old @entries, @entries, skip.mark)
+  claim every entry in @entries { has_origin(old @entries, entry) }
+  claim keeps_other_marks(old @marks, @marks, skip.mark)
+
+  if @find(skip.mark) is some(at) {
+    if @entries.size == 1 {
+      message = "{written(skip.mark)} is the alphabet's only letter, so it can't be skipped"
+      fail RuleError { line: skip.line, message }
+    }
+
+    remove_entry(edit @entries, at)
+  }
+
+  @marks[skip.mark] = skip.line
+}
+
+spec fn keeps_other_marks(was: Marks, now: Marks, letter: Str) -> Bool {
+  every other: Text { other == letter or now.get(other) == was.get(other) }
 }
 
 // The neighbors of the removed letter differ from each other as much as they did before.

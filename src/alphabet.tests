@@ -37,6 +37,30 @@ test "a rule that can't be applied is refused" {
   }
 }
 
+test "a mark leaves the alphabet, and the other letters differ as they did" {
+  expect applied("[skip a]") == "A < b <<< B < c"
+  expect applied("[skip b b x]") == "a <<< A < B < c"
+}
+
+test "a later rule makes a mark a letter again" {
+  alphabet =
+    Alphabet.parse(small_base).with_rules(notation.parse_rules("[skip a b]\n&c < a [skip b]"))
+  expect alphabet.text() == "A < B < c < a"
+  expect alphabet.marks == Map.of_pairs([("b", 2)])
+}
+
+test "a mark can't be an anchor, and the only letter can't be skipped" {
+  expect applied("[skip a]\n&{each("", "[before 1]")}a < x") fails RuleError {
+    line: 2,
+    message: "a is skipped, so it can't follow &",
+  }
+
+  expect applied("[skip a A b B x]\n[skip c]") fails RuleError {
+    line: 2,
+    message: "c is the alphabet's only letter, so it can't be skipped",
+  }
+}
+
 test "a base alphabet has at least one letter, and none twice" {
   expect Alphabet.parse("a < b\n< a") fails RuleError { line: 2, message: "a is listed twice" }
   expect Alphabet.parse(each("", "&a < b", "a < b &a < c", "a b")) fails

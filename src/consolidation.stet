@@ -4,44 +4,54 @@ part proofs/consolidation
 import unicode
 import ./alphabet { Alphabet, Entry, group_start }
 import ./distances {
-  can_apply, distance, distance_by_rules, gap, has_all_letters, has_letter, has_ruled_distances,
-  is_defined, position, strength,
+  can_apply, distance, distance_by_rules, gap, has_letter, has_ruled_distances, is_defined,
+  position, strength,
 }
 import ./history { placed_alike }
 import ./increasing { longest_increasing }
-import ./notation { Level, Rule }
+import ./notation { Level, Rule, Skip, Statement, as_statements }
+import ./rule_files { can_follow_statements, follows_statements }
 import ./word_order { agree_except, sorting_distance, sorts_before, word_letters }
 
 // Returns rules that turn the base into the target. The rules are proved right, but writing and
 // reading them isn't, so the text is read back on every call.
 pub fn consolidate(base: Alphabet, target: Alphabet) -> Text {
-  proved require has_all_letters(target.entries, base.entries)
+  proved require accounts_for(target, base)
   claim gives(base, result, target)
 
-  // No letter is preferred, so that any rules for one alphabet give the same text.
-  text = notation.write_rules(placing_rules(base, target, []))
+  text = notation.write_rules(consolidated_rules(base, target))
   if not gives(base, text, target) { panic("the consolidated rules give another order") }
   text
 }
 
+// Each of the base's letters and marks is still one or the other, as it is after any rules.
+pub spec fn accounts_for(target: Alphabet, base: Alphabet) -> Bool {
+  every a: Text {
+    if has_letter(base.entries, a) or base.marks.has(a) {
+      has_letter(target.entries, a) or target.marks.has(a)
+    }
+  }
+}
+
+fn consolidated_rules(base: Alphabet, target: Alphabet) -> List<Statement> {
+  // No letter is preferred, so that any rules for one alphabet give the same text.
+  as_statements(placing_rules(base, target, []))
+    + target.sorted_marks().map(mark => Statement.skip(Skip { mark }))
+}
+
 fn gives(base: Alphabet, text: Str, target: Alphabet) -> Bool {
   rebuilt = base.with_rules(notation.parse_rules(text)) catch _ { return false }
-  rebuilt.entries.map(entry => (entry.letter[..], entry.level))
-    == target.entries.map(entry => (entry.letter[..], entry.level))
+  rebuilt.sorted_marks() == target.sorted_marks()
+    and rebuilt.entries.map(entry => (entry.letter[..], entry.level))
+      == target.entries.map(entry => (entry.letter[..], entry.level))
 }
 
 // The base never refuses the consolidated rules, and they order any two words as the target does.
 pub proof fn consolidated_rules_give_the_same_order(base: Alphabet, target: Alphabet) {
-  require has_all_letters(target.entries, base.entries)
-  claim if placing_rules(base, target, []) returns rules {
-    can_apply(base.entries, rules)
+  require accounts_for(target, base)
+  claim if consolidated_rules(base, target) returns rules {
+    can_follow_statements(base.entries, rules)
       and if base.with_rules(rules) returns rebuilt { sort_alike(rebuilt.entries, target.entries) }
-  }
-
-  if placing_rules(base, target, []) returns rules {
-    if base.with_rules(rules) returns rebuilt {
-      same_rules_sort_alike(rebuilt.entries, target.entries, base.entries, rules)
-    }
   }
 }
 
@@ -53,7 +63,7 @@ pub spec fn sort_alike(one: [Entry], other: [Entry]) -> Bool {
 
 // Writes a chain for each run of the target's letters that aren't already in place in the source.
 pub fn changes(source: Alphabet, target: Alphabet) -> Text {
-  notation.write_rules(changing_rules(source, target))
+  notation.write_rules(as_statements(changing_rules(source, target)))
 }
 
 fn changing_rules(source: Alphabet, target: Alphabet) -> List<Rule> {

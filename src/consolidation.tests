@@ -2,6 +2,11 @@ import ./model { Letter, Model, Sign, Step, small_base }
 
 fn applied(base: Alphabet, rules: Str) -> Alphabet { base.with_rules(notation.parse_rules(rules)) }
 
+fn placed_letters(rules: Str) -> List<Text> {
+  notation.parse_rules(rules)
+    .filter_map(statement => if statement is :place(rule) { some(copy rule.letter) } else { none })
+}
+
 fn from_latin(rules: Str) -> Text {
   consolidate(Alphabet.latin(), applied(Alphabet.latin(), rules))
 }
@@ -36,12 +41,22 @@ test "a letter is placed again if its earlier equal has moved" {
   expect consolidate(base, applied(base, "&v = x &z < v")) == "&u < x = w\n&z < v\n"
 }
 
+test "the marks that remain are skipped on the last line" {
+  expect from_latin("[skip '-' ''] &c < č <<< Č &z < '' [skip ' ' '-']")
+    == "&c < č <<< Č\n&z < \\'\n[skip ' ' \\-]\n"
+  expect from_latin("[skip '-'] &' ' < '-'") == ""
+  expect from_latin("&z < ʹ < ž [skip ʹ]") == "&z < ž\n[skip ʹ]\n"
+  base = Alphabet.parse("a")
+  expect consolidate(base, applied(base, "&a < x [skip a]")) == "&[before 1]a < x\n[skip a]\n"
+}
+
 test "the check on the written text refuses any other alphabet" {
   base = Alphabet.parse(small_base)
   target = applied(base, "&a < x <<< X")
   expect gives(base, "&A < x <<< X", target)
   wrong = each("", "&a < x", "&a < x << X", "&a < X <<< x", "&a < x <<< X < y", "&y < x", "&a <")
   expect not gives(base, wrong, target)
+  expect not gives(base, "&a < x <<< X [skip y]", target)
 }
 
 fn expect_same_order(steps: [Step]) {
@@ -50,7 +65,7 @@ fn expect_same_order(steps: [Step]) {
   text = consolidate(base, applied(base, expected.rules))
   expect applied(base, text).text() == expected.chain()
   expect consolidate(base, applied(base, text)) == text
-  letters = notation.parse_rules(text).map(rule => rule.letter)
+  letters = placed_letters(text)
   expect Set.of(letters).size == letters.size
 }
 
@@ -80,7 +95,7 @@ test "the changed letters are those that get a rule or are dropped" (
   (earlier, later) = (Model(old_steps), Model(new_steps))
   base = Alphabet.parse(small_base)
   (source, target) = (applied(base, earlier.rules), applied(base, later.rules))
-  placed = notation.parse_rules(changes(source, target)).map(rule => rule.letter)
+  placed = placed_letters(changes(source, target))
   dropped = earlier.numbers.keys().filter(letter => not later.numbers.has(letter))
   expect changed_letters(source, target) == Set.of(placed + dropped)
   expect changed_letters(target, target).is_empty()

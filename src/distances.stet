@@ -27,10 +27,6 @@ pub spec fn position(entries: [Entry], letter: Str) -> Int {
 
 pub spec fn has_letter(entries: [Entry], letter: Str) -> Bool { position(entries, letter) >= 0 }
 
-pub spec fn has_all_letters(entries: [Entry], others: [Entry]) -> Bool {
-  every other in others { has_letter(entries, other.letter) }
-}
-
 // The strength of the strongest sign between an index and a later one.
 pub spec fn gap(entries: [Entry], from: Int, to: Int) -> Int {
   claim 0 <= result <= 4

@@ -92,7 +92,7 @@ const max_listed_characters = 20
 fn warn_of_undefined(rules: cli.File, collator: Collator, spellings: [Str]) {
   undefined = collator.undefined_in(spellings)
   if undefined.is_empty() { return }
-  var listed = undefined.first_items(max_listed_characters).map(notation.written).join(" ")
+  var listed = notation.written_list(undefined.first_items(max_listed_characters))
   if undefined.size > max_listed_characters {
     listed.add(" and {undefined.size - max_listed_characters} more")
   }

@@ -135,6 +135,23 @@ test "explain puts a file's rules in words" with scenarios {
   })
 }
 
+test "explain shows what's skipped" with scenarios {
+  with_tool(() => {
+    write_file("base", "'-' < a <<< A < b <<< B\n")
+    write_file("rules", "[skip '-' ' ']\n&a < á\n")
+    expect run_command("--base base explain rules") == prints("""
+      line 1  [skip \\-]   \\- is skipped
+      line 1  [skip ' ']  ' ' is skipped
+      line 2  &a < á      á goes after a, as its own letter
+
+      The resulting alphabet:
+        a <<< A < á < b <<< B
+      Skipped: ' ' \\-
+
+      """)
+  })
+}
+
 test "why explains a pair, whichever is given first" with scenarios {
   with_tool(() => {
     expect run_command("why now {each("čáhci cuoppu", "cuoppu čáhci")}") == prints("""
@@ -236,6 +253,14 @@ test "consolidate applies its files in order" with scenarios {
   })
 }
 
+test "consolidate joins its files' marks" with scenarios {
+  with_tool(() => {
+    write_file("a", "[skip '-' '']\n&c < č <<< Č\n")
+    write_file("b", "&z < ''\n[skip ' ' '-']\n")
+    expect run_command("consolidate a b") == prints("&c < č <<< Č\n&z < \\'\n[skip ' ' \\-]\n")
+  })
+}
+
 test "what consolidate prints sorts words as its files do" (first: List<Step>, second: List<Step>)
     with scenarios {
   (earlier, expected) = (Model(first), Model(first + second))
@@ -263,6 +288,16 @@ test "a mistake in a file is reported with its place" with scenarios {
     expect run_command("sort now", input: [0xe1])
       == refuses(1, "standard input:1: this line isn't UTF-8")
     expect run_command("--base now sort now words") == refuses(1, "now:1:1: expected a letter")
+  })
+}
+
+test "so is a mistake with marks" with scenarios {
+  with_tool(() => {
+    write_file("rules", "[skip '-']\n&'-' < x\n")
+    expect run_command("sort rules", input: "a\n")
+      == refuses(1, `rules:2: \- is skipped, so it can't follow &`)
+    expect run_command("--base rules sort now words")
+      == refuses(1, "rules:1:1: a base alphabet can't skip: put [skip …] in the rules")
   })
 }
 

@@ -18,41 +18,108 @@ pub type Side = after | before
 // two rules, anchored at c and at č. Both letters are in NFC.
 pub data Rule { anchor: Text, side: Side = :after, level: Level, letter: Text, line: Int = 1 }
 
-pub fn parse_rules(text: Str) -> List<Rule> {
-  lines = scan.LineIndex.new(text)
-  var input = scan.new(text), rules = List<Rule>()
-  while skip_blanks(edit input) {
-    if not input.eat("&") { fail input.error(missing_sign(rules.is_empty())) }
-    before_level = read_before(edit input)
-    anchor = read_letter(edit input)
-    first = read_rule(edit input, anchor, lines)
-    if before_level is some(level) and level != first.level {
-      fail input.error("the first sign after [before {Int(level) + 1}] has to be {level.sign}")
-    }
+// One item of a `[skip …]` list. The mark is a single character in NFC.
+pub data Skip { mark: Text, line: Int = 1 }
 
-    rules.push(Rule { ..first, side: if before_level is none { :after } else { :before } })
-    while skip_blanks(edit input) and input.peek() is some('<' | '=') {
-      rules.push(read_rule(edit input, rules[rules.size - 1].letter, lines))
+// A file of rules is a list of these, which apply in order.
+pub type Statement = place(Rule) | skip(Skip)
+
+pub fn as_statements(rules: [Rule]) -> List<Statement> { rules.map(rule => Statement.place(rule)) }
+
+pub fn parse_rules(text: Str) -> List<Statement> {
+  lines = scan.LineIndex.new(text)
+  var input = scan.new(text), statements = List<Statement>()
+  while skip_blanks(edit input) {
+    if input.eat("&") {
+      for rule in read_chain(edit input, lines) { statements.push(:place(rule)) }
+    } else if is_at_skip_list(input) {
+      for skip in read_skip_list(edit input, lines) { statements.push(:skip(skip)) }
+    } else {
+      fail input.error(missing_sign(statements.last() is some(:place(_))))
     }
   }
 
+  statements
+}
+
+// Reads what follows an &.
+fn read_chain(edit input: Scanner, lines: scan.LineIndex) -> List<Rule> {
+  before_level = read_before(edit input)
+  anchor = read_letter(edit input)
+  first = read_rule(edit input, anchor, lines)
+  if before_level is some(level) and level != first.level {
+    fail input.error("the first sign after [before {Int(level) + 1}] has to be {level.sign}")
+  }
+
+  var rules: List<Rule> = [
+    Rule { ..first, side: if before_level is none { :after } else { :before } },
+  ]
+  while skip_blanks(edit input) and input.peek() is some('<' | '=') {
+    rules.push(read_rule(edit input, rules[rules.size - 1].letter, lines))
+  }
+
   rules
+}
+
+fn is_at_skip_list(input: Scanner) -> Bool { input.rest.starts_with("[skip") }
+
+fn read_skip_list(edit input: Scanner, lines: scan.LineIndex) -> List<Skip> {
+  start = input.offset()
+  _ = input.eat("[skip")
+  if input.peek() is some(c) and not c.is_space() and c is not ']' | '#' {
+    fail input.error("expected a space after [skip")
+  }
+
+  var skips = List<Skip>()
+  while skip_blanks(edit input)
+      and not is_at_skip_list(input)
+      and input.peek() is not some(']' | '&' | '<' | '=') {
+    skips.push(read_skip(edit input, lines))
+  }
+
+  if not input.eat("]") {
+    fail input.error_at(start, "this list isn't closed: end it with ], and quote punctuation in it")
+  }
+
+  if skips.is_empty() {
+    fail input.error_at(start, "this list is empty: name a character, as in [skip '-']")
+  }
+
+  skips
+}
+
+fn read_skip(edit input: Scanner, lines: scan.LineIndex) -> Skip {
+  start = input.offset()
+  mark = read_letter(edit input, is_in_list: true)
+  if mark.char_count() > 1 {
+    fail input.error_at(start, "{written(mark)} is several characters, and a mark has to be one")
+  }
+
+  Skip { mark, line: lines.line_at(start) }
 }
 
 // Reads one chain with no &, such as `a <<< A < b`. Returns its first letter and the rest's rules.
 pub fn parse_chain(text: Str) -> (Text, List<Rule>) {
   lines = scan.LineIndex.new(text)
   var input = scan.new(text), rules = List<Rule>()
+  refuse_skip_list(edit input)
   first = read_letter(edit input)
   while skip_blanks(edit input) {
+    refuse_skip_list(edit input)
     rules.push(read_rule(edit input, rules.last()?.letter else first, lines))
   }
 
   (first, rules)
 }
 
-fn missing_sign(is_first: Bool) -> Str {
-  if is_first { "rules begin with &, as in &c < č" } else { "expected <, <<, <<<, = or &" }
+fn refuse_skip_list(edit input: Scanner) {
+  if skip_blanks(edit input) and is_at_skip_list(input) {
+    fail input.error("a base alphabet can't skip: put [skip …] in the rules")
+  }
+}
+
+fn missing_sign(is_in_chain: Bool) -> Str {
+  if is_in_chain { "expected <, <<, <<<, = or &" } else { "rules begin with &, as in &c < č" }
 }
 
 // Skips spaces and comments, and returns whether there's more to read. Word processors put
@@ -85,10 +152,11 @@ fn read_rule(edit input: Scanner, anchor: Str, lines: scan.LineIndex) -> Rule {
   Rule { anchor, level, letter: read_letter(edit input), line: lines.line_at(start) }
 }
 
-fn read_letter(edit input: Scanner) -> Text {
+fn read_letter(edit input: Scanner, is_in_list: Bool = false) -> Text {
   _ = skip_blanks(edit input)
   var letter = ""
   while input.peek() is some(c) and not c.is_space() and c is not '&' | '<' | '=' | '#' {
+    if is_at_skip_list(input) or (is_in_list and c == ']') { break }
     if input.eat("''") {
       letter.push('\'')
     } else if c == '\'' {
@@ -188,6 +256,9 @@ pub fn written(letter: Str) -> Text {
   text
 }
 
+// Writes letters or marks with spaces between.
+pub fn written_list(letters: [Text]) -> Text { letters.map(written).join(" ") }
+
 // Writes the rule's & and anchor.
 pub fn Rule.reset_text(self) -> Text {
   match @side {
@@ -198,18 +269,36 @@ pub fn Rule.reset_text(self) -> Text {
 
 pub fn Rule.text(self) -> Text { "{@reset_text()} {@level.sign} {written(@letter)}" }
 
-// Writes a chain on each line. A rule that's anchored at the letter before it continues the chain.
-pub fn write_rules(rules: [Rule]) -> Text {
+pub fn Skip.text(self) -> Text { "[skip {written(@mark)}]" }
+
+// Writes a chain or a list on each line. A rule that's anchored at the letter before it continues
+// the chain, and a skip that follows another continues the list.
+pub fn write_rules(statements: [Statement]) -> Text {
   var text = ""
-  for at, rule in rules {
-    if at > 0 and rule.side == :after and rule.anchor == rules[at - 1].letter {
-      text.add(" {rule.level.sign} {written(rule.letter)}")
-    } else {
-      if at > 0 { text.push('\n') }
-      text.add(rule.text())
+  for at, statement in statements {
+    (previous, next) = (statements.get(at - 1), statements.get(at + 1))
+    starts_line = not share_a_line(previous, statement)
+    text.add(match statement {
+      :place(rule) => if starts_line {
+        rule.text()
+      } else {
+        " {rule.level.sign} {written(rule.letter)}"
+      }
+      :skip(skip) => "{if starts_line { "[skip" } else { "" }} {written(skip.mark)}"
+    })
+
+    if not share_a_line(statement, next) {
+      text.add(if statement is :skip(_) { "]\n" } else { "\n" })
     }
   }
 
-  if not rules.is_empty() { text.push('\n') }
   text
+}
+
+fn share_a_line(first: Statement?, second: Statement?) -> Bool {
+  match (first, second) {
+    (some(:place(last)), some(:place(rule))) => rule.side == :after and rule.anchor == last.letter
+    (some(:skip(_)), some(:skip(_))) => true
+    else => false
+  }
 }

@@ -1,6 +1,23 @@
 import ./model { Model, Step }
 
-fn read_back(text: Str) -> List<Text> { parse_rules(text).map(rule => rule.text()) }
+fn read_back(text: Str) -> List<Text> {
+  parse_rules(text).map(statement => match statement {
+    :place(rule) => rule.text()
+    :skip(skip) => skip.text()
+  })
+}
+
+fn parse_chains(text: Str) -> List<Rule> {
+  parse_rules(text)
+    .map(statement => if statement is :place(rule) { rule } else { panic("it has no skips") })
+}
+
+fn parse_without_lines(text: Str) -> List<Statement> {
+  parse_rules(text).map(statement => match statement {
+    :place(rule) => Statement.place(Rule { ..rule, line: 1 })
+    :skip(skip) => Statement.skip(Skip { ..skip, line: 1 })
+  })
+}
 
 fn problem(text: Str) -> Text {
   _ = parse_rules(text) catch e { return "{e.line}:{e.column}: {e.message}" }
@@ -15,7 +32,7 @@ test "each sign is anchored at the letter before it" {
 }
 
 test "comments, line breaks and any kind of space are skipped" {
-  rules = parse_rules("# Sámi\r\n&c\u{a0}<\u{a0}č# small\r\n\r\n  <<< Č\n")
+  rules = parse_chains("# Sámi\r\n&c\u{a0}<\u{a0}č# small\r\n\r\n  <<< Č\n")
   expect rules.map(rule => (rule.letter, rule.line)) == [("č", 2), ("Č", 4)]
   expect parse_rules(" # nothing\n").is_empty()
 }
@@ -27,7 +44,7 @@ test "a comment ends at any kind of line break" {
 }
 
 test "punctuation is quoted or escaped" {
-  rules = parse_rules(`&' ' < '-' < '' < 'a''<#' < \& < \u010d < '\u0020x' < \U0001F600`)
+  rules = parse_chains(`&' ' < '-' < '' < 'a''<#' < \& < \u010d < '\u0020x' < \U0001F600`)
   expect rules.map(rule => rule.letter) == ["-", "'", "a'<#", "&", "č", " x", "😀"]
 }
 
@@ -51,24 +68,71 @@ test "a mistake is reported with its place" {
     == `1:6: expected an escape such as \u010D, \U0001F600 or \-`
 }
 
+test "a skip list has characters, written as letters are" {
+  expect read_back(`[skip '-' ' ' '' ʹ \u00AD]`)
+    == [`[skip \-]`, "[skip ' ']", `[skip \']`, "[skip ʹ]", `[skip \u00AD]`]
+  expect read_back(`[skip c\u030C ']' \] ]`) == ["[skip č]", `[skip \]]`, `[skip \]]`]
+  expect parse_rules("[skip # two\n  a\n  b # ]\n]")
+    == [:skip(Skip { mark: "a", line: 2 }), :skip(Skip { mark: "b", line: 3 })]
+}
+
+test "a skip list may stand wherever & may, and ends the chain before it" {
+  expect read_back("&a<b[skip c][skip d]&e<f") == ["&a < b", "[skip c]", "[skip d]", "&e < f"]
+  expect problem("&a < b [skip c] < d") == "1:17: rules begin with &, as in &c < č"
+  expect problem("&a < [skip c]") == "1:6: expected a letter"
+  expect problem("&a [skip c]") == "1:4: expected <, <<, <<< or ="
+}
+
+test "a mistake in a skip list is reported with its place" {
+  expect problem(each("\n[skip]", "\n[skip \n]"))
+    == "2:1: this list is empty: name a character, as in [skip '-']"
+  expect problem("\n[skip" + each("", " a\n", " a\n&b < c", " a\n[skip b]", " #]", " <]"))
+    == "2:1: this list isn't closed: end it with ], and quote punctuation in it"
+  expect problem("[skip a\n nj]") == "2:2: nj is several characters, and a mark has to be one"
+  expect problem("[skip b\u{30c}]")
+    == "1:7: b\u{30c} is several characters, and a mark has to be one"
+  expect problem("[skip -]") == "1:7: - is reserved: to use it in a letter, write '-'"
+  expect problem("[skips]") == "1:6: expected a space after [skip"
+}
+
+test "a base alphabet can't skip" {
+  expect parse_chain(each("\n[skip a]", "a < b\n[skip a]", "a\n< b[skip a]")) fails ParseError {
+    line: 2,
+    message: "a base alphabet can't skip: put [skip …] in the rules",
+    ..,
+  }
+}
+
 test "any letter reads back as it was written" (text: Text) {
   letter = unicode.nfc(text + each("a", " ", "'", "\\", "\u{301}", "\n", "\u{feff}", "\u{e0001}"))
   rule = Rule { anchor: letter, level: :letter, letter }
-  expect parse_rules(rule.text()) == [rule]
+  expect parse_rules(rule.text()) == [:place(rule)]
+}
+
+test "any mark reads back as it was written" (drawn: Char) {
+  mark = unicode.nfc("{each(drawn, ' ', '\'', '[', ']', '#', '\u{ad}', '\u{301}', '\u{344}')}")
+  statements = List.filled(2, Statement.skip(Skip { mark }))
+  if mark.char_count() == 1 {
+    expect parse_rules(write_rules(statements)) == statements
+  } else {
+    expect parse_rules(write_rules(statements)) fails
+  }
 }
 
 test "rules are written in chains" {
-  text = "&c < č <<< Č\n&[before 1]Č < x = y\n&c << z\n"
+  text = "&c < č <<< Č\n&[before 1]Č < x = y\n&c << z\n[skip a \\-]\n&z < a\n[skip b]\n"
   expect write_rules(parse_rules(text)) == text
   expect write_rules([]) == ""
 }
 
 test "any rules read back as they were written" (steps: List<Step>) {
-  rules = parse_rules(Model(steps).rules).map(rule => Rule { ..rule, line: 1 })
-  expect parse_rules(write_rules(rules)).map(rule => Rule { ..rule, line: 1 }) == rules
+  rules = parse_without_lines(Model(steps).rules)
+  expect parse_without_lines(write_rules(rules)) == rules
 }
 
 test "any text is read or refused" (pieces: List<u8>) {
-  choices = ["&", "<", "=", "'", "\\", "u", "0", "č", " ", "\n", "#", "[before 1]", "&a<"]
+  choices = [
+    "&", "<", "=", "'", "\\", "u", "0", "č", " ", "\n", "#", "[before 1]", "&a<", "[skip ", "]",
+  ]
   _ = problem(pieces.map(piece => choices[Int(piece) % choices.size]).join(""))
 }

@@ -2,20 +2,30 @@
 import unicode
 import ./alphabet { Alphabet }
 import ./columns
-import ./notation { Rule, written }
+import ./notation { Rule, Statement, written, written_list }
 
 const line_width = 78
 
-pub fn explain_rules(base: Alphabet, rules: [Rule]) -> Text {
+pub fn explain_rules(base: Alphabet, statements: [Statement]) -> Text {
   var alphabet = copy base, rows = List<List<Text>>()
-  for rule in rules {
-    is_move = alphabet.find(rule.letter) is not none
-    alphabet.apply(rule)
-    rows.push(["line {rule.line}", rule.text(), meaning(rule, is_move)])
+  for statement in statements {
+    match statement {
+      :place(rule) => {
+        is_move = alphabet.find(rule.letter) is not none
+        alphabet.apply(rule)
+        rows.push(["line {rule.line}", rule.text(), meaning(rule, is_move)])
+      }
+      :skip(skip) => {
+        alphabet.skip(skip)
+        rows.push(["line {skip.line}", skip.text(), "{written(skip.mark)} is skipped"])
+      }
+    }
   }
 
-  listing = if rules.is_empty() { "There are no rules.\n" } else { columns.format(rows, []) }
-  "{listing}\nThe resulting alphabet:\n{wrapped_chain(alphabet)}"
+  listing = if rows.is_empty() { "There are no rules.\n" } else { columns.format(rows, []) }
+  marks = alphabet.sorted_marks()
+  skipped = if marks.is_empty() { "" } else { "Skipped: {written_list(marks)}\n" }
+  "{listing}\nThe resulting alphabet:\n{wrapped_chain(alphabet)}{skipped}"
 }
 
 fn meaning(rule: Rule, is_move: Bool) -> Text {

@@ -19,6 +19,21 @@ test "each kind of rule is put in words" {
     """
 }
 
+test "each mark has a row, and those that remain follow the alphabet" {
+  expect explained("[skip c '-' ' ']\n&a < c") == """
+    line 1  [skip c]    c is skipped
+    line 1  [skip \\-]   \\- is skipped
+    line 1  [skip ' ']  ' ' is skipped
+    line 2  &a < c      c goes after a, as its own letter
+
+    The resulting alphabet:
+      a <<< A < c < b <<< B
+    Skipped: ' ' \\-
+
+    """
+  expect not explained("[skip c] &a < c").contains("Skipped")
+}
+
 test "a file with no rules leaves the base alphabet" {
   expect explained("") == "There are no rules.\n\nThe resulting alphabet:\n  {small_base}\n"
 }
