@@ -1,18 +1,19 @@
-// Splits words into an alphabet's letters, and sorts them.
+// Splits words into an alphabet's letters and marks, and sorts them.
 part proofs/collator
 
 import unicode
-import ./alphabet { Alphabet, Entry }
+import ./alphabet { Alphabet, Entry, Marks }
 import ./distances { gap, has_letter, position, strength }
 import ./notation { Level }
-import ./ranks { Rank, comes_before, order_is_consistent, precedes }
+import ./ranks { Rank, SortKey, comes_before, order_is_consistent }
 import ./word_order {
-  code_point, first_letter_size, letters_of, sorting_distance, sorts_before, starts_with_letter,
-  word_letters,
+  code_point, first_letter_size, letters_of, mark_order, sorting_distance, sorts_before,
+  starts_with_letter, word_letters, word_pieces,
 }
 
 pub type Collator {
   pub readonly entries: ProofOnly<List<Entry>>,  // the alphabet that it was made from
+  pub readonly marks: Marks,
   ranks: Map<Text, Rank>,
   sizes: List<Size>,  // the sizes in bytes that letters have, from the shortest to the longest
   letter_count: u32,  // how many ranks the letters use, not counting accents and cases
@@ -27,10 +28,10 @@ pub type Collator {
   claim every _, rank in @ranks { rank.letter <= @letter_count }
 
 // `position` is the word's place in the list that it came from, counted from 0.
-pub data Word { spelling: Str, position: Int, ranks: List<Rank> }
+pub data Word { spelling: Str, position: Int, key: SortKey }
 
 pub fn Collator.new(alphabet: Alphabet) -> Collator {
-  claim result.entries == alphabet.entries
+  claim result.entries == alphabet.entries and identical(result.marks, alphabet.marks)
   claim every entry in alphabet.entries { result.defines(entry.letter) }
   claim every letter, _ in result.ranks { alphabet.entries.any(entry => entry.letter == letter) }
 
@@ -55,6 +56,7 @@ pub fn Collator.new(alphabet: Alphabet) -> Collator {
   proof all_ranks_follow_distance(ranks, given, alphabet.entries)
   Collator {
     entries: proof_only(alphabet.entries),
+    marks: alphabet.marks,
     ranks,
     sizes: distinct_sizes(ranks.keys()),
     letter_count: rank.letter,
@@ -105,7 +107,8 @@ spec fn Collator.is_first_letter(self, text: Str, start: Int, letter: Str) -> Bo
   }
 }
 
-// Splits text that's in NFC into letters. A character that starts no defined letter stands alone.
+// Splits text that's in NFC into letters. A character that starts no defined letter stands alone,
+// whether it's a mark or is undefined.
 pub fn Collator.split(self, text: Str) -> List<Str> {
   claim result == letters_of(@entries, text)
   claim start_of(result, result.size) == text.size
@@ -145,33 +148,64 @@ pub fn Collator.rank(self, letter: Str) -> Rank {
   claim @has_rank(letter, result)
 
   if @ranks.get(letter) is some(rank) { return rank }
-  (c, _) = letter.bytes.decode_char(0) else panic("a letter isn't empty")
-  Rank { letter: @letter_count + 1 + u32(Int(c)) }
+  Rank { letter: @letter_count + 1 + first_code(letter) }
 }
 
-pub fn Collator.word_ranks(self, spelling: Str) -> List<Rank> {
-  claim @has_ranks(word_letters(@entries, spelling), result)
+fn first_code(letter: Str) -> u32 {
+  claim result == code_point(letter)
+
+  (c, _) = letter.bytes.decode_char(0) else panic("a letter isn't empty")
+  u32(Int(c))
+}
+
+fn Collator.mark_rank(self, piece: Str) -> Rank {
+  claim result.letter == mark_order(@marks, piece)
+
+  Rank { letter: if @marks.has(piece) { 1 + first_code(piece) } else { 0 } }
+}
+
+spec fn has_mark_ranks(marks: Marks, pieces: [Str], ranks: [Rank]) -> Bool {
+  if marks.is_empty() { return ranks.is_empty() }
+  ranks.size == pieces.size
+    and every i in 0..ranks.size { ranks[i].letter == mark_order(marks, pieces[i]) }
+}
+
+pub spec fn Collator.has_key(self, spelling: Str, key: SortKey) -> Bool {
+  @has_ranks(word_letters(@entries, @marks, spelling), key.letters)
+    and has_mark_ranks(@marks, word_pieces(@entries, spelling), key.marks)
+}
+
+pub fn Collator.sort_key(self, spelling: Str) -> SortKey {
+  claim @has_key(spelling, result)
 
   text = unicode.nfc(spelling)
-  @split(text).map(letter => @rank(letter))
+  pieces = @split(text)
+  if @marks.is_empty() {
+    return SortKey { letters: pieces.map(letter => @rank(letter)), marks: [] }
+  }
+
+  SortKey {
+    letters: pieces.filter(piece => not @marks.has(piece)).map(letter => @rank(letter)),
+    marks: pieces.map(piece => @mark_rank(piece)),
+  }
 }
 
 // No word follows one that it comes before, and words that tie are in the order that they had.
 pub spec fn is_in_order(words: [Word]) -> Bool {
   every j in 0..words.size {
     every i in 0..j {
-      not comes_before(words[j].ranks, words[i].ranks)
-        and (comes_before(words[i].ranks, words[j].ranks) or words[i].position < words[j].position)
+      not words[j].key.comes_before(words[i].key)
+        and (words[i].key.comes_before(words[j].key) or words[i].position < words[j].position)
     }
   }
 }
 
 // The same, judged by the alphabet and the spellings alone.
-pub spec fn is_alphabetical(entries: [Entry], words: [Word]) -> Bool {
+pub spec fn is_alphabetical(entries: [Entry], marks: Marks, words: [Word]) -> Bool {
   every j in 0..words.size {
     every i in 0..j {
-      not sorts_before(entries, words[j].spelling, words[i].spelling)
-        and (sorts_before(entries, words[i].spelling, words[j].spelling)
+      not sorts_before(entries, marks, words[j].spelling, words[i].spelling)
+        and (sorts_before(entries, marks, words[i].spelling, words[j].spelling)
           or words[i].position < words[j].position)
     }
   }
@@ -183,13 +217,13 @@ pub fn Collator.sort(self, spellings: [Str]) -> List<Word> {
   claim result.size == spellings.size and result.all_distinct(word => word.position)
   claim every word in result { 0 <= word.position < spellings.size }
   claim every word in result { word.spelling == spellings[word.position] }
-  claim every word in result { word.ranks == @word_ranks(word.spelling) }
+  claim every word in result { word.key == @sort_key(word.spelling) }
   claim is_in_order(result)
-  claim is_alphabetical(@entries, result)
+  claim is_alphabetical(@entries, @marks, result)
 
   var words = List<Word>()
   for position, spelling in spellings {
-    words.push(Word { spelling, position, ranks: @word_ranks(spelling) })
+    words.push(Word { spelling, position, key: @sort_key(spelling) })
   }
 
   sort_words(edit words)
@@ -203,24 +237,24 @@ fn sort_words(edit words: List<Word>) {
   claim is_in_order(words)
 
   proof words_can_be_sorted(words)
-  words.sort_with((a, b) => precedes(a.ranks, b.ranks))
-  prove words.sorted((a, b) => precedes(a.ranks, b.ranks))
+  words.sort_with((a, b) => a.key.precedes(b.key))
+  prove words.sorted((a, b) => a.key.precedes(b.key))
   prove every j in 0..words.size {
     every i in 0..j {
-      comes_before(words[i].ranks, words[j].ranks) or words[i].position < words[j].position
+      words[i].key.comes_before(words[j].key) or words[i].position < words[j].position
     }
   } by {
-    tied_items_kept_order(words, old words, i, j, (a, b) => precedes(a.ranks, b.ranks))
+    tied_items_kept_order(words, old words, i, j, (a, b) => a.key.precedes(b.key))
   }
 }
 
-// Returns the characters of these words that aren't in the alphabet, in Unicode order.
+// Returns the characters of these words that are neither letters nor marks, in Unicode order.
 pub fn Collator.undefined_in(self, spellings: [Str]) -> List<Text> {
   var undefined = Set<Text>()
   for spelling in spellings {
     text = unicode.nfc(spelling)
     for letter in @split(text) {
-      if not @defines(letter) { undefined.add(letter) }
+      if not @defines(letter) and not @marks.has(letter) { undefined.add(letter) }
     }
   }
 

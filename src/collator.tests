@@ -53,6 +53,18 @@ test "a character that isn't in the alphabet comes last" {
   expect sorted("&z < ž", "é ž ! \u{10ffff} z") == "z ž ! é \u{10ffff}"
 }
 
+test "marks only decide when letters, accents and case tie" {
+  expect sorted("&e << é [skip '-' '.']", "eb éa Ea -ea e.a e-a ea-- ea- ea . -")
+    == "- . ea ea- ea-- e-a e.a -ea Ea éa eb"
+  expect sorted("&v = w [skip '-']", "-v w- v- w v") == "w v w- v- -v"
+  expect sorted(`[skip \u0000]`, "\u{0}a a\u{0} a") == "a a\u{0} \u{0}a"
+}
+
+test "a word is split with its marks still in it" {
+  expect sorted("[skip '-' '' '.']\n&n < nj < n''\n&z < '.'", "n'a nja n.a nu n-ja oa nka 'nb ni")
+    == "'nb ni n-ja nka nu n.a nja n'a oa"
+}
+
 fn expect_models_order(steps: [Step], words: [Text]) {
   expected = Model(steps)
   collator = Collator(Alphabet.parse(small_base).with_rules(notation.parse_rules(expected.rules)))

@@ -1,7 +1,6 @@
 // Works back from an alphabet to rules that give it, with no letter placed twice.
 part proofs/consolidation
 
-import unicode
 import ./alphabet { Alphabet, Entry, group_start }
 import ./distances {
   can_apply, distance, distance_by_rules, gap, has_letter, has_ruled_distances, is_defined,
@@ -11,7 +10,7 @@ import ./history { placed_alike }
 import ./increasing { longest_increasing }
 import ./notation { Level, Rule, Skip, Statement, as_statements }
 import ./rule_files { can_follow_statements, follows_statements }
-import ./word_order { agree_except, sorting_distance, sorts_before, word_letters }
+import ./word_order { agree_except, sorting_distance, sorts_before }
 
 // Returns rules that turn the base into the target. The rules are proved right, but writing and
 // reading them isn't, so the text is read back on every call.
@@ -51,13 +50,15 @@ pub proof fn consolidated_rules_give_the_same_order(base: Alphabet, target: Alph
   require accounts_for(target, base)
   claim if consolidated_rules(base, target) returns rules {
     can_follow_statements(base.entries, rules)
-      and if base.with_rules(rules) returns rebuilt { sort_alike(rebuilt.entries, target.entries) }
+      and if base.with_rules(rules) returns rebuilt { sort_alike(rebuilt, target) }
   }
 }
 
-pub spec fn sort_alike(one: [Entry], other: [Entry]) -> Bool {
+pub spec fn sort_alike(one: Alphabet, other: Alphabet) -> Bool {
   every a: Text {
-    every b: Text { sorts_before(one, a, b) == sorts_before(other, a, b) }
+    every b: Text {
+      sorts_before(one.entries, one.marks, a, b) == sorts_before(other.entries, other.marks, a, b)
+    }
   }
 }
 

@@ -105,6 +105,19 @@ test "sort warns of characters that aren't in the alphabet" with scenarios {
   })
 }
 
+test "sort skips marks, prints them, and doesn't warn of them" with scenarios {
+  with_tool(() => {
+    write_file("rules", "&z < ä <<< Ä\n&e << é\n[skip '-' ' ' '' ʹ \\u00AD]\n")
+    list = "guos'si\nAb\n-ab\nsääʹmm\ne-poasta\na-b\nguosa\nsäär\na b\nerohus\nab-\nguossi\n"
+      + "ea\u{ad}dni\nab\n-\neallu\néb\ne-b\nsääkk\n"
+    expect run_command("sort rules", input: list) == prints(
+      "-\nab\nab-\na b\na-b\n-ab\nAb\nea\u{ad}dni\neallu\ne-b\néb\ne-poasta\nerohus\nguosa\n"
+        + "guossi\nguos'si\nsääkk\nsääʹmm\nsäär\n"
+    )
+    expect run_command("sort rules", input: "a\n  \n- \n") == prints("- \na\n")
+  })
+}
+
 test "sort prints what the model does" (steps: List<Step>, spellings: List<Spelling>)
     with scenarios {
   expected = Model(steps)

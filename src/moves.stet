@@ -7,7 +7,7 @@ import ./alphabet { Alphabet }
 import ./collator { Collator, Word }
 import ./consolidation { changed_letters }
 import ./increasing { cannot_add, is_increasing, longest_increasing }
-import ./word_order { uses_any, word_letters }
+import ./word_order { uses_any, word_pieces }
 
 // A word that moves names a word that stays, and that used to be on its other side.
 pub type Change = stays | now_after(Str) | now_before(Str)
@@ -44,8 +44,8 @@ pub spec fn is_truthful(words: [Placed], place: Int) -> Bool {
 
 // One of the alphabets finds a changed letter in this word.
 pub spec fn is_changed(one: Alphabet, other: Alphabet, changed: Set<Text>, spelling: Str) -> Bool {
-  uses_any(word_letters(one.entries, spelling), changed)
-    or uses_any(word_letters(other.entries, spelling), changed)
+  uses_any(word_pieces(one.entries, spelling), changed)
+    or uses_any(word_pieces(other.entries, spelling), changed)
 }
 
 // Returns every word, in the new order.
@@ -115,7 +115,7 @@ fn places_by_position(order: [Word]) -> List<Int> {
 
 fn has_any_letter(collators: [Collator], spelling: Str, letters: Set<Text>) -> Bool {
   claim result
-    == any collator in collators { uses_any(word_letters(collator.entries, spelling), letters) }
+    == any collator in collators { uses_any(word_pieces(collator.entries, spelling), letters) }
 
   text = unicode.nfc(spelling)
   collators.any(collator => collator.split(text).any(letter => letters.has(letter)))

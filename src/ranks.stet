@@ -1,4 +1,4 @@
-// Compares two words, given as the ranks of their letters.
+// Compares two words, given as the ranks of their letters and marks.
 import ./distances { strength }
 import ./notation { Level }
 
@@ -92,8 +92,44 @@ pub fn deciding_difference(a: [Rank], b: [Rank]) -> Difference? {
 pub fn precedes(a: [Rank], b: [Rank]) -> Bool {
   claim result == comes_before(a, b)
 
-  Difference { level, at } = deciding_difference(a, b) else return false
-  at < b.size and (at == a.size or a[at].at_level(level) < b[at].at_level(level))
+  deciding_difference(a, b) is some(difference) and difference.puts_first(a, b)
+}
+
+fn Difference.puts_first(self, a: [Rank], b: [Rank]) -> Bool {
+  @at < b.size and (@at == a.size or a[@at].at_level(@level) < b[@at].at_level(@level))
+}
+
+// What a word sorts by. `letters` leaves out its marks. `marks` breaks ties, and has a rank for
+// each letter and mark in turn, where all letters are alike and lowest. It's empty if no rule
+// skips.
+pub data SortKey { letters: List<Rank>, marks: List<Rank> }
+
+pub spec fn tie(a: [Rank], b: [Rank]) -> Bool {
+  agree(a, b, :letter) and agree(a, b, :accent) and agree(a, b, :case)
+}
+
+pub spec fn SortKey.comes_before(self, other: SortKey) -> Bool {
+  comes_before(@letters, other.letters)
+    or (tie(@letters, other.letters) and is_lower(@marks, other.marks, :letter))
+}
+
+// What orders two words. The place where marks decide counts marks as well as letters, from 0.
+pub type Decision = by_letters(Difference) | by_marks(at: Size)
+
+// Returns none if the words tie.
+pub fn SortKey.decision(self, other: SortKey) -> Decision? {
+  if deciding_difference(@letters, other.letters) is some(found) { return :by_letters(found) }
+  :by_marks(try first_difference(@marks, other.marks, :letter))
+}
+
+pub fn SortKey.precedes(self, other: SortKey) -> Bool {
+  claim result == @comes_before(other)
+
+  match @decision(other) {
+    some(:by_letters(difference)) => difference.puts_first(@letters, other.letters)
+    some(:by_marks(at)) => Difference { level: :letter, at }.puts_first(@marks, other.marks)
+    none => false
+  }
 }
 
 // No accent or capital can bring a word ahead of one with an earlier letter, wherever that is.
@@ -116,13 +152,14 @@ pub proof fn accents_outrank_case(a: [Rank], b: [Rank], at: Int) {
 }
 
 // The order never goes in a circle, so every list can be sorted.
-pub proof fn order_is_consistent(a: [Rank], b: [Rank], c: [Rank]) {
-  claim not (comes_before(a, b) and comes_before(b, a))
-  claim if comes_before(a, c) { comes_before(a, b) or comes_before(b, c) }
+pub proof fn order_is_consistent(a: SortKey, b: SortKey, c: SortKey) {
+  claim not (a.comes_before(b) and b.comes_before(a))
+  claim if a.comes_before(c) { a.comes_before(b) or b.comes_before(c) }
 
-  level_is_ordered(a, b, c, :letter)
-  level_is_ordered(a, b, c, :accent)
-  level_is_ordered(a, b, c, :case)
+  level_is_ordered(a.letters, b.letters, c.letters, :letter)
+  level_is_ordered(a.letters, b.letters, c.letters, :accent)
+  level_is_ordered(a.letters, b.letters, c.letters, :case)
+  level_is_ordered(a.marks, b.marks, c.marks, :letter)
 }
 
 proof fn level_is_ordered(a: [Rank], b: [Rank], c: [Rank], level: Level) {

@@ -3,7 +3,7 @@
 part proofs/word_order
 
 import unicode
-import ./alphabet { Entry }
+import ./alphabet { Entry, Marks }
 import ./distances { distance, has_letter, strength }
 import ./notation { Level }
 
@@ -95,13 +95,43 @@ pub spec fn decides(entries: [Entry], a: [Str], b: [Str], level: Level, at: Int)
   }
 }
 
-// A word's letters, however its accents were typed.
-pub spec fn word_letters(entries: [Entry], spelling: Str) -> [Str] {
+// A word's letters and marks, however its accents were typed. It's split with its marks still in
+// it.
+pub spec fn word_pieces(entries: [Entry], spelling: Str) -> [Str] {
   letters_of(entries, unicode.nfc(spelling))
 }
 
-pub spec fn sorts_before(entries: [Entry], a: Str, b: Str) -> Bool {
-  goes_before(entries, word_letters(entries, a), word_letters(entries, b))
+pub spec fn word_letters(entries: [Entry], marks: Marks, spelling: Str) -> [Str] {
+  word_pieces(entries, spelling).filter(piece => not marks.has(piece))
+}
+
+// The words don't differ in a letter, an accent or case.
+pub spec fn letters_tie(entries: [Entry], marks: Marks, a: Str, b: Str) -> Bool {
+  match_fully(entries, word_letters(entries, marks, a), word_letters(entries, marks, b), :case)
+}
+
+// When marks decide, any letter comes before a mark, and marks go in Unicode order.
+pub spec fn mark_order(marks: Marks, piece: Str) -> Int {
+  if marks.has(piece) { 1 + code_point(piece) } else { 0 }
+}
+
+// The words have the same marks in the same places before `at`. There `a` ends, or is the earlier.
+pub spec fn marks_lead_at(marks: Marks, a: [Str], b: [Str], at: Int) -> Bool {
+  0 <= at <= a.size
+    and at < b.size
+    and (every i in 0..at { mark_order(marks, a[i]) == mark_order(marks, b[i]) })
+    and (at == a.size or mark_order(marks, a[at]) < mark_order(marks, b[at]))
+}
+
+pub spec fn marks_lead(marks: Marks, a: [Str], b: [Str]) -> Bool {
+  any at in 0..b.size { marks_lead_at(marks, a, b, at) }
+}
+
+// The words are compared without their marks, which only decide if that's a tie.
+pub spec fn sorts_before(entries: [Entry], marks: Marks, a: Str, b: Str) -> Bool {
+  goes_before(entries, word_letters(entries, marks, a), word_letters(entries, marks, b))
+    or (letters_tie(entries, marks, a, b)
+      and marks_lead(marks, word_pieces(entries, a), word_pieces(entries, b)))
 }
 
 // Apart from the changed letters, both alphabets have the same letters at the same distances.

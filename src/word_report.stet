@@ -1,103 +1,132 @@
 // Explains why one word comes before another.
 import unicode
 import ./alphabet { Alphabet }
-import ./collator { Collator, ranks_order_letters }
+import ./collator { Collator, keys_order_words }
 import ./notation { printable, written }
-import ./ranks { Difference, Rank, deciding_difference, precedes }
-import ./word_order { decides, sorts_before, word_letters }
+import ./ranks { Decision, Difference, SortKey, deciding_difference, precedes }
+import ./word_order { decides, letters_tie, marks_lead_at, sorts_before, word_letters, word_pieces }
 
-// A word as the collator reads it.
-data Reading { spelling: Text, letters: List<Text>, ranks: List<Rank> }
+// A word as the collator reads it. Its pieces are its letters and its marks.
+data Reading { spelling: Text, pieces: List<Text>, letters: List<Text>, key: SortKey }
+
+spec fn are_same(texts: [Text], others: [Str]) -> Bool {
+  texts.size == others.size and every i in 0..texts.size { texts[i] == others[i] }
+}
 
 spec fn is_reading(collator: Collator, word: Reading) -> Bool {
-  letters = word_letters(collator.entries, word.spelling)
-  collator.has_ranks(letters, word.ranks)
-    and word.letters.size == letters.size
-    and every i in 0..letters.size { word.letters[i] == letters[i] }
+  collator.has_key(word.spelling, word.key)
+    and are_same(word.pieces, word_pieces(collator.entries, word.spelling))
+    and are_same(word.letters, word_letters(collator.entries, collator.marks, word.spelling))
 }
 
 fn Reading.new(collator: Collator, spelling: Str) -> Reading {
   claim result.spelling == spelling and is_reading(collator, result)
 
   text = unicode.nfc(spelling)
-  letters = collator.split(text).map(letter => copy letter)
-  Reading { spelling, letters, ranks: collator.word_ranks(spelling) }
+  pieces = collator.split(text)
+  Reading {
+    spelling,
+    pieces: pieces.map(piece => copy piece),
+    letters: pieces.filter(piece => not collator.marks.has(piece)).map(letter => copy letter),
+    key: collator.sort_key(spelling),
+  }
 }
 
-fn Reading.written_at(self, at: Size) -> Text {
-  if @letters.get(at) is some(letter) { written(letter) } else { "(end)" }
+fn written_at(pieces: [Text], at: Size) -> Text {
+  if pieces.get(at) is some(piece) { written(piece) } else { "(end)" }
 }
 
-// Writes a difference in the notation of rules, as in `c < č`.
-fn contrast(first: Reading, second: Reading, difference: Difference) -> Text {
-  "{first.written_at(difference.at)} {difference.level.sign} {second.written_at(difference.at)}"
+// Writes a difference in the notation of rules, as in `c < č`. Only reports have a sign for marks.
+fn contrast(first: Reading, second: Reading, decision: Decision) -> Text {
+  match decision {
+    :by_letters(Difference { level, at }) =>
+      "{written_at(first.letters, at)} {level.sign} {written_at(second.letters, at)}"
+    :by_marks(at) => "{written_at(first.pieces, at)} <<<< {written_at(second.pieces, at)}"
+  }
 }
 
 // Says in a few signs why `earlier` comes before `later`.
 pub fn short_reason(collator: Collator, earlier: Str, later: Str) -> Text {
   (first, second) = (Reading(collator, earlier), Reading(collator, later))
-  difference = deciding_difference(first.ranks, second.ranks) else return "a tie"
-  contrast(first, second, difference)
+  decision = first.key.decision(second.key) else return "a tie"
+  contrast(first, second, decision)
 }
 
 // Two words in their order, and the difference that decides it unless they tie.
-data Verdict { first: Reading, second: Reading, deciding: Difference? }
+data Verdict { first: Reading, second: Reading, deciding: Decision? }
+
+// This difference puts `a` first, and the words have no stronger one.
+spec fn puts_first(collator: Collator, a: Str, b: Str, decision: Decision) -> Bool {
+  (entries, marks) = (collator.entries, collator.marks)
+  match decision {
+    :by_letters(Difference { level, at }) =>
+      decides(entries, word_letters(entries, marks, a), word_letters(entries, marks, b), level, at)
+    :by_marks(at) => letters_tie(entries, marks, a, b)
+      and marks_lead_at(marks, word_pieces(entries, a), word_pieces(entries, b), at)
+  }
+}
 
 fn Verdict.new(collator: Collator, one: Str, other: Str) -> Verdict {
   spec entries = collator.entries
   claim is_reading(collator, result.first) and is_reading(collator, result.second)
-  claim if sorts_before(entries, other, one) {
+  claim if sorts_before(entries, collator.marks, other, one) {
     result.first.spelling == other and result.second.spelling == one
   } else {
     result.first.spelling == one and result.second.spelling == other
   }
 
   claim (result.deciding is not none)
-    == sorts_before(entries, result.first.spelling, result.second.spelling)
+    == sorts_before(entries, collator.marks, result.first.spelling, result.second.spelling)
   claim if result.deciding is some(found) {
-    decides(
-      entries,
-      word_letters(entries, result.first.spelling),
-      word_letters(entries, result.second.spelling),
-      found.level,
-      found.at,
-    )
+    puts_first(collator, result.first.spelling, result.second.spelling, found)
   }
 
   var first = Reading(collator, one), second = Reading(collator, other)
-  spec a = word_letters(entries, one)
-  spec b = word_letters(entries, other)
-  proof ranks_order_letters(collator, a, b, first.ranks, second.ranks)
-  proof ranks_order_letters(collator, b, a, second.ranks, first.ranks)
-  if precedes(second.ranks, first.ranks) { swap(edit first, edit second) }
-  deciding = deciding_difference(first.ranks, second.ranks)
+  proof keys_order_words(collator, one, other, first.key, second.key)
+  proof keys_order_words(collator, other, one, second.key, first.key)
+  if second.key.precedes(first.key) { swap(edit first, edit second) }
+  deciding = first.key.decision(second.key)
   Verdict { first, second, deciding }
 }
 
 pub fn explain_order(alphabet: Alphabet, one: Str, other: Str) -> Text {
   Verdict { first, second, deciding } = Verdict(Collator(alphabet), one, other)
   names = (printable(first.spelling), printable(second.spelling))
-  difference = deciding
+  table = letter_table(first, second, deciding)
+  skipped = mark_origins(alphabet, first.pieces + second.pieces)
+  decision = deciding
     else return "{names.0} and {names.1} tie, so they stay in the order that the list has them.\n\n"
-      + letter_table(first, second, none)
+      + table
+      + skipped
 
-  "{names.0} comes before {names.1}.\n\n{letter_table(first, second, difference.at)}\n"
-    + decision(first, second, difference)
-    + outranked(first, second, difference.at)
-    + origin(alphabet, first.letters.get(difference.at))
-    + origin(alphabet, second.letters.get(difference.at))
+  reasons = match decision {
+    :by_letters(difference) => letter_decision(first, second, difference)
+      + outranked(first, second, difference.at)
+      + origin(alphabet, first.letters.get(difference.at))
+      + origin(alphabet, second.letters.get(difference.at))
+    :by_marks(_) => "Only skipped marks differ: {contrast(first, second, decision)}.\n"
+  }
+
+  "{names.0} comes before {names.1}.\n\n{table}\n{reasons}{skipped}"
 }
 
-// Shows each word's letters in columns, with a mark under the ones that decide.
-fn letter_table(first: Reading, second: Reading, marked: Size?) -> Text {
-  var rows =
-    [first, second].map(word => ["", "{printable(word.spelling)}:"] + word.letters.map(written))
-  if marked is some(at) { rows.push(List.filled(2 + at, "") + ["^"]) }
+// Shows each word's letters in columns, with ^ under the ones that decide. Marks only get columns
+// if they decide.
+fn letter_table(first: Reading, second: Reading, deciding: Decision?) -> Text {
+  var rows = [first, second].map(word => {
+    cells = if deciding is some(:by_marks(_)) { word.pieces } else { word.letters }
+    ["", "{printable(word.spelling)}:"] + cells.map(written)
+  })
+
+  if deciding is some(:by_letters(Difference { at, .. }) | :by_marks(at)) {
+    rows.push(List.filled(2 + at, "") + ["^"])
+  }
+
   unicode.format_table(rows, [])
 }
 
-fn decision(first: Reading, second: Reading, difference: Difference) -> Text {
-  place = "Letter {difference.at + 1} decides: {contrast(first, second, difference)}"
+fn letter_decision(first: Reading, second: Reading, difference: Difference) -> Text {
+  place = "Letter {difference.at + 1} decides: {contrast(first, second, :by_letters(difference))}"
   if difference.at == first.letters.size {
     return "{place}, since a word comes before a longer one that starts with its letters.\n"
   }
@@ -114,9 +143,9 @@ fn decision(first: Reading, second: Reading, difference: Difference) -> Text {
 fn outranked(first: Reading, second: Reading, decided_at: Size) -> Text {
   var text = ""
   for at in 0..decided_at {
-    (a, b) = (first.ranks[at..=at], second.ranks[at..=at])
+    (a, b) = (first.key.letters[at..=at], second.key.letters[at..=at])
     Difference { level, .. } = deciding_difference(a, b) else continue
-    difference = Difference { level, at }
+    difference = Decision.by_letters(Difference { level, at })
     pair = if precedes(a, b) {
       contrast(first, second, difference)
     } else {
@@ -136,4 +165,14 @@ fn origin(alphabet: Alphabet, letter: Str?) -> Text {
     else return "  {name} isn't in the alphabet, so it comes after it, in Unicode order\n"
   rule = alphabet.entries[at].placed_by else return "  {name} is from the base alphabet\n"
   "  {name} was placed by line {rule.line}: {rule.text()}\n"
+}
+
+fn mark_origins(alphabet: Alphabet, pieces: [Text]) -> Text {
+  var text = ""
+  for piece in Set.of(pieces).keys().sorted() {
+    line = alphabet.marks.get(piece) else continue
+    text.add("  {written(piece)} was skipped by line {line}\n")
+  }
+
+  text
 }

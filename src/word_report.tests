@@ -49,6 +49,60 @@ test "words can tie" {
     """
 }
 
+fn why_with_marks(one: Str, other: Str, more_rules: Str = "") -> Text {
+  rules = notation.parse_rules("[skip '']\n[skip '-']\n{more_rules}")
+  explain_order(Alphabet.latin().with_rules(rules), one, other)
+}
+
+test "marks are left out of the columns and the count" {
+  expect why_with_marks("e-poasta", "eadni") == """
+    eadni comes before e-poasta.
+
+      eadni:     e  a  d  n  i
+      e-poasta:  e  p  o  a  s  t  a
+                    ^
+
+    Letter 2 decides: a < p, the first letter difference.
+      a is from the base alphabet
+      p is from the base alphabet
+      \\- was skipped by line 2
+
+    """
+}
+
+test "marks get columns when they decide" {
+  expect why_with_marks("guos'si", "guossi") == """
+    guossi comes before guos'si.
+
+      guossi:   g  u  o  s  s   i
+      guos'si:  g  u  o  s  \\'  s  i
+                            ^
+
+    Only skipped marks differ: s <<<< \\'.
+      \\' was skipped by line 1
+
+    """
+}
+
+test "each mark is named once, in Unicode order, with the last rule that skipped it" {
+  expect why_with_marks("-a-'", "-a", "[skip '']").lines()[6..] == [
+    `Only skipped marks differ: (end) <<<< \-.`,
+    `  \' was skipped by line 3`,
+    `  \- was skipped by line 2`,
+  ]
+}
+
+test "a tie names its marks too, but not one that's part of a letter" {
+  expect why_with_marks("n'-", "v-", "&v = n''") == """
+    n'- and v- tie, so they stay in the order that the list has them.
+
+      n'-:  n\\'
+      v-:   v
+      \\- was skipped by line 2
+
+    """
+}
+
 test "any two texts can be explained, with nothing that's unsafe to print" (a: Text, b: Text) {
   expect why(a, b).char_list().all(c => c == '\n' or not c.is_unsafe_to_print())
 }

@@ -1,19 +1,19 @@
 part of collator
 
 proof fn words_can_be_sorted(words: [Word]) {
-  claim is_strict_weak_order(words, (a, b) => comes_before(a.ranks, b.ranks))
+  claim is_strict_weak_order(words, (a, b) => a.key.comes_before(b.key))
 
   prove every a in words {
     every b in words {
       every c in words {
-        not (comes_before(a.ranks, b.ranks) and comes_before(b.ranks, a.ranks))
-          and (not comes_before(a.ranks, c.ranks)
-            or comes_before(a.ranks, b.ranks)
-            or comes_before(b.ranks, c.ranks))
+        not (a.key.comes_before(b.key) and b.key.comes_before(a.key))
+          and (not a.key.comes_before(c.key)
+            or a.key.comes_before(b.key)
+            or b.key.comes_before(c.key))
       }
     }
   } by {
-    order_is_consistent(a.ranks, b.ranks, c.ranks)
+    order_is_consistent(a.key, b.key, c.key)
   }
 }
 
@@ -96,26 +96,47 @@ pub proof fn ranks_order_letters(
   alike_words_order_alike(collator.entries, a, b, a_ranks, b_ranks)
 }
 
-proof fn ranked_words_are_alphabetical(collator: Collator, words: [Word]) {
-  require is_in_order(words)
-  require every word in words {
-    collator.has_ranks(word_letters(collator.entries, word.spelling), word.ranks)
+proof fn ranks_order_marks(marks: Marks, a: [Str], b: [Str], a_ranks: [Rank], b_ranks: [Rank]) {
+  require has_mark_ranks(marks, a, a_ranks), has_mark_ranks(marks, b, b_ranks)
+  claim every at: Int {
+    ranks.is_lower_at(a_ranks, b_ranks, :letter, at) == word_order.marks_lead_at(marks, a, b, at)
   }
 
-  claim is_alphabetical(collator.entries, words)
+  claim ranks.is_lower(a_ranks, b_ranks, :letter) == word_order.marks_lead(marks, a, b)
+}
 
-  entries = collator.entries
+pub proof fn keys_order_words(collator: Collator, a: Str, b: Str, a_key: SortKey, b_key: SortKey) {
+  require collator.has_key(a, a_key), collator.has_key(b, b_key)
+  claim a_key.comes_before(b_key) == sorts_before(collator.entries, collator.marks, a, b)
+
+  (entries, marks) = (collator.entries, collator.marks)
+  ranks_order_letters(
+    collator,
+    word_letters(entries, marks, a),
+    word_letters(entries, marks, b),
+    a_key.letters,
+    b_key.letters,
+  )
+  ranks_order_marks(
+    marks,
+    word_pieces(entries, a),
+    word_pieces(entries, b),
+    a_key.marks,
+    b_key.marks,
+  )
+}
+
+proof fn ranked_words_are_alphabetical(collator: Collator, words: [Word]) {
+  require is_in_order(words)
+  require every word in words { collator.has_key(word.spelling, word.key) }
+  claim is_alphabetical(collator.entries, collator.marks, words)
+
   prove every a in words {
     every b in words {
-      comes_before(a.ranks, b.ranks) == sorts_before(entries, a.spelling, b.spelling)
+      a.key.comes_before(b.key)
+        == sorts_before(collator.entries, collator.marks, a.spelling, b.spelling)
     }
   } by {
-    ranks_order_letters(
-      collator,
-      word_letters(entries, a.spelling),
-      word_letters(entries, b.spelling),
-      a.ranks,
-      b.ranks,
-    )
+    keys_order_words(collator, a.spelling, b.spelling, a.key, b.key)
   }
 }

@@ -229,21 +229,6 @@ proof fn rule_settles_its_letter(
   }
 }
 
-proof fn same_rules_sort_alike(one: [Entry], other: [Entry], base: [Entry], rules: [Rule]) {
-  require distances.follows_rules(one, base, rules), distances.follows_rules(other, base, rules)
-  claim sort_alike(one, other)
-
-  prove every word: Text { word_letters(one, word) == word_letters(other, word) } by {
-    word_order.splits_alike(one, other, unicode.nfc(word))
-  }
-
-  prove every a: Text {
-    every b: Text { sorts_before(one, a, b) == sorts_before(other, a, b) }
-  } by {
-    word_order.orders_alike(one, other, word_letters(one, a), word_letters(one, b))
-  }
-}
-
 proof fn unplaced_letters_keep_distance(base: [Entry], rules: [Rule], a: Str, b: Str) {
   require every rule in rules { rule.letter != a and rule.letter != b }
   claim distance_by_rules(base, rules, a, b) == distance(base, a, b)

@@ -18,8 +18,8 @@ proof fn unaffected_words_keep_order(
   is_affected: [Bool],
 ) {
   require word_order.agree_except(was.entries, now.entries, changed)
-  require collator.is_alphabetical(was.entries, old_order)
-  require collator.is_alphabetical(now.entries, new_order)
+  require collator.is_alphabetical(was.entries, was.marks, old_order)
+  require collator.is_alphabetical(now.entries, now.marks, new_order)
   require has_places(words, old_order, new_order), new_order.all_distinct(word => word.position)
   require every word in words { old_order[word.old_place].spelling == word.spelling }
   require is_affected.size == words.size
