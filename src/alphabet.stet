@@ -61,6 +61,15 @@ pub fn Alphabet.find(self, letter: Str) -> Int? {
 // Returns the marks in Unicode order.
 pub fn Alphabet.sorted_marks(self) -> List<Text> { @marks.keys().sorted() }
 
+// Returns the marks that the other alphabet doesn't skip, in Unicode order.
+pub fn Alphabet.marks_not_in(self, other: Alphabet) -> List<Text> {
+  claim every mark: Text {
+    result.has(mark) == (@marks.has(mark) and not other.marks.has(mark))
+  }
+
+  @sorted_marks().filter(mark => not other.marks.has(mark))
+}
+
 // Applies the rules in order.
 pub fn Alphabet.with_rules(take self, statements: [Statement]) -> Alphabet {
   claim succeeds == can_follow_statements(old @entries, statements)

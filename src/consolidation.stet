@@ -10,7 +10,7 @@ import ./history { placed_alike }
 import ./increasing { longest_increasing }
 import ./notation { Level, Rule, Skip, Statement, as_statements }
 import ./rule_files { can_follow_statements, follows_statements }
-import ./word_order { agree_except, sorting_distance, sorts_before }
+import ./word_order { agree_except, skip_alike_except, sorting_distance, sorts_before }
 
 // Returns rules that turn the base into the target. The rules are proved right, but writing and
 // reading them isn't, so the text is read back on every call.
@@ -227,14 +227,17 @@ fn strongest(entries: [Entry], from: Int, to: Int) -> Level {
   level
 }
 
-// Returns the letters that `changes` places, and those that only the source has.
+// Returns the letters that `changes` places, those that only the source has, and the characters
+// that just one of the alphabets skips.
 pub fn changed_letters(source: Alphabet, target: Alphabet) -> Set<Text> {
   claim agree_except(source.entries, target.entries, result)
+  claim skip_alike_except(source.marks, target.marks, result)
   claim if changing_rules(source, target) returns rules {
     every letter: Text {
       result.has(letter)
         == ((any rule in rules { rule.letter == letter })
-          or (has_letter(source.entries, letter) and not has_letter(target.entries, letter)))
+          or (has_letter(source.entries, letter) and not has_letter(target.entries, letter))
+          or source.marks.has(letter) != target.marks.has(letter))
     }
   }
 
@@ -245,6 +248,7 @@ pub fn changed_letters(source: Alphabet, target: Alphabet) -> Set<Text> {
     if target.find(entry.letter) is none { changed.add(entry.letter) }
   }
 
+  changed.extend(source.marks_not_in(target) + target.marks_not_in(source))
   proof unplaced_letters_agree(source.entries, target.entries, rules, changed)
   changed
 }

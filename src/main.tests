@@ -228,6 +228,22 @@ test "compare shows the rules that differ, and the words that move" with scenari
   })
 }
 
+test "compare shows what a new mark moves" with scenarios {
+  with_tool(() => {
+    write_file("old", "&a < á <<< Á\n")
+    write_file("new", "&a < á <<< Á\n[skip '-']\n")
+    expect run_command("compare old new", input: "erohus\nepoasta\neadni\ne-poasta\n") == prints("""
+      Newly skipped: \\-
+
+      1 of 4 words moves, and 2 more only shift to make room.
+
+      word      old  new  now            because    was
+      e-poasta    1    3  after epoasta  p <<<< \\-  \\- < p
+
+      """)
+  })
+}
+
 test "compare says when nothing moves" with scenarios {
   with_tool(() => {
     write_file("same", "&a < á <<< Á &C < č <<< Č")

@@ -4,7 +4,7 @@ import ./collator { Collator }
 import ./columns
 import ./consolidation
 import ./moves { Placed }
-import ./notation { printable, written }
+import ./notation { printable, written_list }
 import ./word_report { short_reason }
 
 pub fn describe_moves(
@@ -69,18 +69,19 @@ fn verb(plural: Str, count: Int) -> Text {
 
 fn alphabet_changes(old_alphabet: Alphabet, new_alphabet: Alphabet) -> Text {
   rules = consolidation.changes(old_alphabet, new_alphabet)
-  dropped = old_alphabet.entries.filter(entry => new_alphabet.find(entry.letter) is none)
-  if rules.is_empty() and dropped.is_empty() {
-    return "Both sets of rules give the same alphabet.\n"
-  }
-
   var text = ""
   if not rules.is_empty() { text.add("Letters that the new rules place differently:\n") }
   for line in rules.lines() { text.add("  {line}\n") }
-  if not dropped.is_empty() {
-    letters = dropped.map(entry => written(entry.letter)).join(" ")
-    text.add("Letters that only the old rules have: {letters}\n")
-  }
 
-  text
+  dropped = old_alphabet.entries
+    .map(entry => entry.letter)
+    .filter(letter => new_alphabet.find(letter) is none and not new_alphabet.marks.has(letter))
+  text.add(line_if_any("Letters that only the old rules have", dropped))
+  text.add(line_if_any("Newly skipped", new_alphabet.marks_not_in(old_alphabet)))
+  text.add(line_if_any("No longer skipped", old_alphabet.marks_not_in(new_alphabet)))
+  if text.is_empty() { "Both sets of rules give the same alphabet.\n" } else { text }
+}
+
+fn line_if_any(label: Str, letters: [Text]) -> Text {
+  if letters.is_empty() { "" } else { "{label}: {written_list(letters)}\n" }
 }

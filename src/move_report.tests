@@ -37,6 +37,23 @@ test "an accent that goes before its letter is listed, and the letter isn't" {
   expect changes_between("&s < š <<< Š", "&[before 2]s << š <<< Š") == "&[before 2]s << š <<< Š"
 }
 
+test "changed marks follow the lines on letters" {
+  expect changes_between("&z < ž < ʹ [skip ʼ '!' '.']", "&a < á [skip ʹ '.' '-']") == """
+    &a < á
+    Letters that only the old rules have: ž
+    Newly skipped: \\- ʹ
+    No longer skipped: \\! ʼ
+    """
+  expect changes_between("[skip '-']", "") == "&' ' < \\-\nNo longer skipped: \\-"
+}
+
+test "two alphabets are only the same if their marks are" {
+  expect changes_between("", "[skip ʹ]") == "Newly skipped: ʹ"
+  expect changes_between("[skip ʹ]", "") == "No longer skipped: ʹ"
+  expect changes_between("[skip ʹ '-']", "[skip '-']\n[skip ʹ]")
+    == "Both sets of rules give the same alphabet."
+}
+
 // Every word is listed, as long as some start with a and the rest with b.
 fn report_of_moving_a(spellings: [Str]) -> Text {
   latin = Alphabet.latin()

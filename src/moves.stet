@@ -42,7 +42,7 @@ pub spec fn is_truthful(words: [Placed], place: Int) -> Bool {
   }
 }
 
-// One of the alphabets finds a changed letter in this word.
+// One of the alphabets finds a changed letter or mark in this word.
 pub spec fn is_changed(one: Alphabet, other: Alphabet, changed: Set<Text>, spelling: Str) -> Bool {
   uses_any(word_pieces(one.entries, spelling), changed)
     or uses_any(word_pieces(other.entries, spelling), changed)

@@ -23,6 +23,11 @@ test "a word with a changed letter stays if it passes nothing" {
   expect moves("&c < č", "&z < č", "").is_empty()
 }
 
+test "the words with a changed mark move, though neither alphabet has it as a letter" {
+  expect moves("", "[skip ʹ]", "aʹa aʹb ac") == ["aʹa before ac", "aʹb before ac"]
+  expect moves("[skip ʹ]", "", "aʹa aʹb ac") == ["aʹa after ac", "aʹb after ac"]
+}
+
 test "words that come to tie take the list's order" {
   expect moves("", "&v = w", "wa va") == ["wa before va"]
 }

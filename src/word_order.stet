@@ -146,6 +146,10 @@ pub spec fn agree_except(one: [Entry], other: [Entry], changed: Set<Text>) -> Bo
     }
 }
 
+pub spec fn skip_alike_except(one: Marks, other: Marks, changed: Set<Text>) -> Bool {
+  every a: Text { changed.has(a) or one.has(a) == other.has(a) }
+}
+
 pub spec fn uses_any(word: [Str], letters: Set<Text>) -> Bool {
   any letter in word { letters.has(letter) }
 }
