@@ -8,7 +8,7 @@ import ./notation { Level }
 import ./ranks { Rank, SortKey, comes_before, order_is_consistent }
 import ./word_order {
   code_point, first_letter_size, letters_of, mark_order, sorting_distance, sorts_before,
-  starts_with_letter, word_letters, word_pieces,
+  starts_with_letter, without_marks, word_letters, word_pieces,
 }
 
 pub type Collator {
@@ -116,6 +116,7 @@ pub fn Collator.split(self, text: Str) -> List<Str> {
   claim every i in 0..result.size { @is_first_letter(text, start_of(result, i), result[i]) }
 
   var letters = List<Str>(), rest = text
+  letters.reserve(text.size)
   while not rest.is_empty() {
     invariant letters + letters_of(@entries, rest) == letters_of(@entries, text)
     invariant start_of(letters, letters.size) + rest.size == text.size
@@ -179,7 +180,13 @@ pub fn Collator.sort_key(self, spelling: Str) -> SortKey {
   claim @has_key(spelling, result)
 
   text = unicode.nfc(spelling)
-  pieces = @split(text)
+  @key_of_pieces(@split(text))
+}
+
+pub fn Collator.key_of_pieces(self, pieces: [Str]) -> SortKey {
+  claim @has_ranks(without_marks(@marks, pieces), result.letters)
+  claim has_mark_ranks(@marks, pieces, result.marks)
+
   if @marks.is_empty() {
     return SortKey { letters: pieces.map(letter => @rank(letter)), marks: [] }
   }

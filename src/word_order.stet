@@ -101,8 +101,12 @@ pub spec fn word_pieces(entries: [Entry], spelling: Str) -> [Str] {
   letters_of(entries, unicode.nfc(spelling))
 }
 
+pub spec fn without_marks(marks: Marks, pieces: [Str]) -> [Str] {
+  pieces.filter(piece => not marks.has(piece))
+}
+
 pub spec fn word_letters(entries: [Entry], marks: Marks, spelling: Str) -> [Str] {
-  word_pieces(entries, spelling).filter(piece => not marks.has(piece))
+  without_marks(marks, word_pieces(entries, spelling))
 }
 
 // The words don't differ in a letter, an accent or case.

@@ -28,7 +28,7 @@ fn Reading.new(collator: Collator, spelling: Str) -> Reading {
     spelling,
     pieces: pieces.map(piece => copy piece),
     letters: pieces.filter(piece => not collator.marks.has(piece)).map(letter => copy letter),
-    key: collator.sort_key(spelling),
+    key: collator.key_of_pieces(pieces),
   }
 }
 
