@@ -70,4 +70,6 @@ test "a base alphabet has at least one letter, and none twice" {
 test "rules place letters as the model does" (steps: List<Step>) {
   expected = Model(steps)
   expect applied(expected.rules) == expected.chain()
+  expect Alphabet.parse(small_base).with_rules(notation.parse_rules(expected.rules)).marks
+    == expected.marks
 }

@@ -64,6 +64,7 @@ fn expect_same_order(steps: [Step]) {
   base = Alphabet.parse(small_base)
   text = consolidate(base, applied(base, expected.rules))
   expect applied(base, text).text() == expected.chain()
+  expect applied(base, text).sorted_marks() == expected.marks.keys().sorted()
   expect consolidate(base, applied(base, text)) == text
   letters = placed_letters(text)
   expect Set.of(letters).size == letters.size
@@ -88,7 +89,13 @@ test "so they do for every two rules on four letters" {
   }
 }
 
-test "the changed letters are those that get a rule or are dropped" (
+fn changed_marks(earlier: Model, later: Model) -> List<Text> {
+  (earlier.marks.keys() + later.marks.keys()).filter(
+    mark => earlier.marks.has(mark) != later.marks.has(mark)
+  )
+}
+
+test "the changed letters are those that get a rule, are dropped, or just one proposal skips" (
   old_steps: List<Step>,
   new_steps: List<Step>,
 ) {
@@ -97,26 +104,23 @@ test "the changed letters are those that get a rule or are dropped" (
   (source, target) = (applied(base, earlier.rules), applied(base, later.rules))
   placed = placed_letters(changes(source, target))
   dropped = earlier.numbers.keys().filter(letter => not later.numbers.has(letter))
-  expect changed_letters(source, target) == Set.of(placed + dropped)
+  expect changed_letters(source, target) == Set.of(placed + dropped + changed_marks(earlier, later))
   expect changed_letters(target, target).is_empty()
 }
 
 // The steps are few, so that some of the base's letters are left alone.
 type FewSteps = List<Step> where it.size <= 6
 
-test "a letter that neither proposal places never counts as changed" (
+test "a letter that neither proposal places only counts as changed if just one skips it" (
   shared_steps: FewSteps,
   old_steps: FewSteps,
   new_steps: FewSteps,
 ) {
   base = Alphabet.parse(small_base)
-  changed = changed_letters(
-    applied(base, Model(shared_steps + old_steps).rules),
-    applied(base, Model(shared_steps + new_steps).rules),
-  )
-
+  (earlier, later) = (Model(shared_steps + old_steps), Model(shared_steps + new_steps))
+  changed = changed_letters(applied(base, earlier.rules), applied(base, later.rules))
   placed = Set.of((shared_steps + old_steps + new_steps).map(step => copy step.letter.text))
-  expect changed.difference(placed).is_empty()
+  expect changed.difference(placed) == Set.of(changed_marks(earlier, later)).difference(placed)
 }
 
 test "no letter counts as changed when other rules give the same alphabet" (steps: List<Step>) {

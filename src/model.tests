@@ -32,15 +32,37 @@ pub table Sign | text: Str {
   same         | "="
 }
 
-pub data Step { anchor: Letter, is_before: Bool, sign: Sign, letter: Letter }
+// The characters that rules skip. Some are letters, some are parts of letters, and é is neither.
+pub table Mark | text: Str | typed: Str {
+  hyphen       | "-"       | "'-'"
+  space        | " "       | "' '"
+  apostrophe   | "'"       | "''"
+  caron        | "\u{30c}" | `\u030c`
+  a            | "a"       | "a"
+  capital_b    | "B"       | "B"
+  c            | "c"       | "c"
+  c_caron      | "č"       | "c\u{30c}"
+  e_acute      | "é"       | "é"
+}
 
-// `rules` has the steps that were taken, in the program's notation.
-pub data Model { numbers: Map<Text, List<Int>>, rules: Text }
+// A step places a letter. If both its coins are true, it goes on to skip its mark.
+pub data Step {
+  anchor: Letter,
+  is_before: Bool,
+  sign: Sign,
+  letter: Letter,
+  coins: (Bool, Bool) = (false, false),
+  mark: Mark = :hyphen,
+}
+
+// `rules` has the steps that were taken, in the program's notation, with a line for each rule.
+// `marks` has the line that last skipped each mark.
+pub data Model { numbers: Map<Text, List<Int>>, marks: Map<Text, Int>, rules: Text }
 
 // Takes the steps from the small base. An anchor that isn't defined yet is swapped for one that is,
-// and a step that would place a letter next to itself is left out.
+// and a rule that would place a letter next to itself, or skip the only letter, is left out.
 pub fn Model.new(steps: [Step]) -> Model {
-  var model = Model { numbers: Map(), rules: "" }
+  var model = Model { numbers: Map(), marks: Map(), rules: "" }
   model.numbers["a"] = [0, 0, 0, 0]
   model.numbers["A"] = [0, 0, 1, 0]
   model.numbers["b"] = [1, 0, 0, 0]
@@ -55,6 +77,9 @@ pub fn Model.new(steps: [Step]) -> Model {
     }
 
     if anchor.text != step.letter.text { model.take_step(Step { ..step, anchor }) }
+    if step.coins == (true, true) and model.numbers.keys() != [step.mark.text] {
+      model.skip(step.mark)
+    }
   }
 
   model
@@ -72,8 +97,15 @@ fn Model.take_step(edit self, step: Step) {
 
   @numbers[step.letter.text] =
     List.filled_by(4, i => if i < depth { anchor[i] } else if i == depth { number } else { 0 })
+  @marks.swap_remove(step.letter.text)
   option = if is_before { "[before {depth + 1}]" } else { "" }
   @rules.add("&{option}{step.anchor.typed} {step.sign.text} {step.letter.typed}\n")
+}
+
+fn Model.skip(edit self, mark: Mark) {
+  @numbers.swap_remove(mark.text)
+  @rules.add("[skip {mark.typed}]\n")
+  @marks[mark.text] = @rules.lines().size
 }
 
 pub fn shown(text: Str) -> Text {
@@ -152,11 +184,17 @@ pub fn Model.split(self, word: Str) -> List<Text> {
   letters
 }
 
+pub fn Model.letters(self, word: Str) -> List<Text> {
+  @split(word).filter(piece => not @marks.has(piece))
+}
+
 // Returns all the word's first numbers, then all its second ones, and then all its third ones.
-pub fn Model.key(self, word: Str) -> (List<Int>, List<Int>, List<Int>) {
-  letters = @split(word)
+// Last comes the whole word, with -1 for each letter and the code of each mark.
+pub fn Model.key(self, word: Str) -> (List<Int>, List<Int>, List<Int>, List<Int>) {
+  marks = @split(word).map(piece => if @marks.has(piece) { Int(piece.char_list()[0]) } else { -1 })
+  letters = @letters(word)
     .map(letter => copy @numbers.get(letter) else [1_000_000 + Int(letter.char_list()[0]), 0, 0, 0])
-  (letters.map(n => n[0]), letters.map(n => n[1]), letters.map(n => n[2]))
+  (letters.map(n => n[0]), letters.map(n => n[1]), letters.map(n => n[2]), marks)
 }
 
 pub fn Model.sorted(self, words: [Text]) -> List<Text> { words.sorted_by(word => @key(word)) }
@@ -165,11 +203,17 @@ pub fn Model.sorted(self, words: [Text]) -> List<Text> { words.sorted_by(word =>
 // their sign, as in `c < č`. Returns none if the words tie.
 pub fn Model.reason(self, earlier: Str, later: Str) -> (Int, Text)? {
   (x, y) = (@key(earlier), @key(later))
-  for (sign, first, second) in [("<", x.0, y.0), ("<<", x.1, y.1), ("<<<", x.2, y.2)] {
+  for (sign, first, second) in [
+    ("<", x.0, y.0),
+    ("<<", x.1, y.1),
+    ("<<<", x.2, y.2),
+    ("<<<<", x.3, y.3),
+  ] {
+    words = [earlier, later].map(word => if sign == "<<<<" { @split(word) } else { @letters(word) })
     for at in 0..second.size {
       if first.get(at) == second[at] { continue }
-      left = if at < first.size { shown(@split(earlier)[at]) } else { "(end)" }
-      return (at, "{left} {sign} {shown(@split(later)[at])}")
+      left = if at < first.size { shown(words[0][at]) } else { "(end)" }
+      return (at, "{left} {sign} {shown(words[1][at])}")
     }
   }
 
@@ -177,6 +221,6 @@ pub fn Model.reason(self, earlier: Str, later: Str) -> (Int, Text)? {
 }
 
 pub fn Model.undefined(self, words: [Text]) -> List<Text> {
-  letters = words.flat_map(word => @split(word)).filter(letter => not @numbers.has(letter))
+  letters = words.flat_map(word => @letters(word)).filter(letter => not @numbers.has(letter))
   Set.of(letters).keys().sorted()
 }

@@ -46,8 +46,9 @@ test "the alphabet that's shown can be used as a base" (steps: List<Step>) {
 }
 
 test "one very long letter doesn't widen the other rules' rows" (steps: List<Step>) {
-  rules = Model(steps).rules
+  expected = Model(steps)
+  (rules, anchor) = (expected.rules, model.shown(expected.numbers.keys()[0]))
   count = rules.lines().size
-  expect explained("{rules}&a < {"x".repeat(5_000)}").lines()[..count]
+  expect explained("{rules}&{anchor} < {"x".repeat(5_000)}").lines()[..count]
     == explained(rules).lines()[..count]
 }

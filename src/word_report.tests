@@ -119,7 +119,7 @@ fn models_origin(expected: Model, letter: Str) -> Text {
 
 // Returns how each line starts after the one that says that the letters at `decided_at` decide.
 fn models_details(expected: Model, words: [Text], decided_at: Int) -> List<Text> {
-  letters = words.map(word => expected.split(word))
+  letters = words.map(word => expected.letters(word))
   var starts = List<Text>()
   for at in 0..decided_at {
     pair = expected.sorted([letters[0][at], letters[1][at]])
@@ -139,14 +139,27 @@ fn models_details(expected: Model, words: [Text], decided_at: Int) -> List<Text>
 fn expect_models_verdict(expected: Model, alphabet: Alphabet, a: Str, b: Str) {
   words = expected.sorted([a, b])
   report = explain_order(alphabet, a, b)
-  if expected.reason(words[0], words[1]) is some((at, reason)) {
-    expect report.starts_with("{words[0]} comes before {words[1]}.")
+  pieces = expected.split(a) + expected.split(b)
+  skipped = expected.marks.keys()
+    .sorted()
+    .filter(mark => pieces.has(mark))
+    .map(mark => "  {shown(mark)} was skipped by line {expected.marks[mark]}\n")
+  expect report.ends_with(skipped.join("")) and report.count("was skipped") == skipped.size
+
+  (at, reason) = expected.reason(words[0], words[1]) else {
+    expect report.starts_with("{words[0]} and {words[1]} tie")
+    return
+  }
+
+  expect report.starts_with("{words[0]} comes before {words[1]}.")
+  if reason.contains("<<<<") {
+    expect report.lines()[6] == "Only skipped marks differ: {reason}."
+    expect report.lines().size == 7 + skipped.size
+  } else {
     expect report.lines()[6].starts_with("Letter {at + 1} decides: {reason}, ")
     details = models_details(expected, words, at)
-    expect report.lines().size == 7 + details.size
+    expect report.lines().size == 7 + details.size + skipped.size
     for index, start in details { expect report.lines()[7 + index].starts_with(start) }
-  } else {
-    expect report.starts_with("{words[0]} and {words[1]} tie")
   }
 }
 

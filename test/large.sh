@@ -13,6 +13,11 @@ LC_ALL=C sort -r expected > words
 "$PROGRAM" compare current proposed words > report
 grep -q '^468,559 of 1,000,000 words move' report  # All but 9^6 of them have a č.
 
+# A skipped hyphen after each a leaves all those words in their order.
+{ cat current; echo "[skip '-']"; } > skipping
+sed 's/a/a-/g' expected > hyphenated
+LC_ALL=C sort -r hyphenated | "$PROGRAM" sort skipping | cmp hyphenated -
+
 # Ten thousand letters are each placed straight after z, which reverses them.
 seq 10000 | sed 's/.*/\&z < x&/' > many
 "$PROGRAM" explain many > report
