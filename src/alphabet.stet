@@ -1,7 +1,7 @@
 // An alphabet is a chain of letters, and rules add letters to it, move them or skip them.
 import ./distances { has_letter, has_no_repeats, has_origin, is_placed, keeps_others, records_rule }
 import ./notation { Level, Rule, Skip, Statement, written }
-import ./rule_files { can_follow_statements, follows_statements }
+import ./rule_files { accounts_for, can_follow_statements, follows_statements }
 
 // `level` is how the letter differs from the one before it, and is :letter for the first.
 // `placed_by` is the last rule that placed it, or none if it's where the base alphabet has it.
@@ -58,8 +58,21 @@ pub fn Alphabet.find(self, letter: Str) -> Int? {
   @entries.find_where(entry => entry.letter == letter)
 }
 
+// Returns the letters that the other alphabet lacks, in this one's order.
+pub fn Alphabet.letters_not_in(self, other: Alphabet) -> List<Text> {
+  claim every letter: Text {
+    result.has(letter) == (has_letter(@entries, letter) and not has_letter(other.entries, letter))
+  }
+
+  @entries.map(entry => entry.letter).filter(letter => other.find(letter) is none)
+}
+
 // Returns the marks in Unicode order.
-pub fn Alphabet.sorted_marks(self) -> List<Text> { @marks.keys().sorted() }
+pub fn Alphabet.sorted_marks(self) -> List<Text> {
+  claim every mark: Text { result.has(mark) == @marks.has(mark) }
+
+  @marks.keys().sorted()
+}
 
 // Returns the marks that the other alphabet doesn't skip, in Unicode order.
 pub fn Alphabet.marks_not_in(self, other: Alphabet) -> List<Text> {
@@ -74,15 +87,25 @@ pub fn Alphabet.marks_not_in(self, other: Alphabet) -> List<Text> {
 pub fn Alphabet.with_rules(take self, statements: [Statement]) -> Alphabet {
   claim succeeds == can_follow_statements(old @entries, statements)
   claim if succeeds { follows_statements(result, old self, statements) }
+  claim if succeeds { accounts_for(result, old self) }
 
   var alphabet = self
   for at, statement in statements {
     invariant can_follow_statements(old @entries, statements[..at])
     invariant follows_statements(alphabet, old self, statements[..at])
+    invariant accounts_for(alphabet, old self)
 
     match statement {
       :place(rule) => alphabet.apply(rule)
-      :skip(skip) => alphabet.skip(skip)
+      :skip(skip) => {
+        alphabet.skip(skip)
+        proof rule_files.skip_leaves_a_letter(
+          old @entries,
+          statements[..at],
+          skip,
+          alphabet.entries[0].letter,
+        )
+      }
     }
   }
 

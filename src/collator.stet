@@ -140,7 +140,7 @@ spec fn Collator.has_rank(self, letter: Str, rank: Rank) -> Bool {
   rank.letter == @letter_count + 1 + code_point(letter) and rank.accent == 0 and rank.case == 0
 }
 
-pub spec fn Collator.has_ranks(self, letters: [Str], ranks: [Rank]) -> Bool {
+spec fn Collator.has_ranks(self, letters: [Str], ranks: [Rank]) -> Bool {
   ranks.size == letters.size and every i in 0..ranks.size { @has_rank(letters[i], ranks[i]) }
 }
 
@@ -171,23 +171,25 @@ spec fn has_mark_ranks(marks: Marks, pieces: [Str], ranks: [Rank]) -> Bool {
     and every i in 0..ranks.size { ranks[i].letter == mark_order(marks, pieces[i]) }
 }
 
-pub spec fn Collator.has_key(self, spelling: Str, key: SortKey) -> Bool {
-  @has_ranks(word_letters(@entries, @marks, spelling), key.letters)
-    and has_mark_ranks(@marks, word_pieces(@entries, spelling), key.marks)
+pub spec fn Collator.has_key(self, pieces: [Str], key: SortKey) -> Bool {
+  opaque
+
+  @has_ranks(without_marks(@marks, pieces), key.letters)
+    and has_mark_ranks(@marks, pieces, key.marks)
 }
 
 pub fn Collator.sort_key(self, spelling: Str) -> SortKey {
-  claim @has_key(spelling, result)
+  claim @has_key(word_pieces(@entries, spelling), result)
 
   text = unicode.nfc(spelling)
   @key_of_pieces(@split(text))
 }
 
 pub fn Collator.key_of_pieces(self, pieces: [Str]) -> SortKey {
-  claim @has_ranks(without_marks(@marks, pieces), result.letters)
-  claim has_mark_ranks(@marks, pieces, result.marks)
+  claim @has_key(pieces, result)
 
   if @marks.is_empty() {
+    proof filter_all(pieces, piece => not @marks.has(piece))
     return SortKey { letters: pieces.map(letter => @rank(letter)), marks: [] }
   }
 
@@ -227,6 +229,17 @@ pub fn Collator.sort(self, spellings: [Str]) -> List<Word> {
   claim every word in result { word.key == @sort_key(word.spelling) }
   claim is_in_order(result)
   claim is_alphabetical(@entries, @marks, result)
+
+  // A reader who ignores the marks never finds a word out of order.
+  claim every j in 0..result.size {
+    every i in 0..j {
+      not word_order.goes_before(
+        @entries,
+        word_letters(@entries, @marks, result[j].spelling),
+        word_letters(@entries, @marks, result[i].spelling),
+      )
+    }
+  }
 
   var words = List<Word>()
   for position, spelling in spellings {

@@ -1,6 +1,7 @@
 // Works back from an alphabet to rules that give it, with no letter placed twice.
 part proofs/consolidation
 
+import unicode
 import ./alphabet { Alphabet, Entry, group_start }
 import ./distances {
   can_apply, distance, distance_by_rules, gap, has_letter, has_ruled_distances, is_defined,
@@ -8,8 +9,8 @@ import ./distances {
 }
 import ./history { placed_alike }
 import ./increasing { longest_increasing }
-import ./notation { Level, Rule, Skip, Statement, as_statements }
-import ./rule_files { can_follow_statements, follows_statements }
+import ./notation { Level, Rule, Skip, Statement }
+import ./rule_files { accounts_for, can_follow_statements, follows_statements }
 import ./word_order { agree_except, skip_alike_except, sorting_distance, sorts_before }
 
 // Returns rules that turn the base into the target. The rules are proved right, but writing and
@@ -23,19 +24,25 @@ pub fn consolidate(base: Alphabet, target: Alphabet) -> Text {
   text
 }
 
-// Each of the base's letters and marks is still one or the other, as it is after any rules.
-pub spec fn accounts_for(target: Alphabet, base: Alphabet) -> Bool {
-  every a: Text {
-    if has_letter(base.entries, a) or base.marks.has(a) {
-      has_letter(target.entries, a) or target.marks.has(a)
-    }
-  }
+// The skips come last, since a rule may be anchored at a base letter that ends up as a mark.
+fn consolidated_rules(base: Alphabet, target: Alphabet) -> List<Statement> {
+  proved require accounts_for(target, base)
+  claim can_follow_statements(base.entries, result)
+  claim call_for(result, base, target)
+
+  // No letter is preferred, so that any rules for one alphabet give the same text.
+  rules = placing_rules(base, target, [])
+  marks = target.sorted_marks()
+  statements = as_statements(rules, marks)
+  proof base_accepts_statements(base, target, statements, rules, marks)
+  proof statements_call_for_target(base, target, statements, rules, marks)
+  statements
 }
 
-fn consolidated_rules(base: Alphabet, target: Alphabet) -> List<Statement> {
-  // No letter is preferred, so that any rules for one alphabet give the same text.
-  as_statements(placing_rules(base, target, []))
-    + target.sorted_marks().map(mark => Statement.skip(Skip { mark }))
+fn as_statements(rules: [Rule], marks: [Text]) -> List<Statement> {
+  claim places_then_skips(result, rules, marks)
+
+  rules.map(rule => Statement.place(rule)) + marks.map(mark => Statement.skip(Skip { mark }))
 }
 
 fn gives(base: Alphabet, text: Str, target: Alphabet) -> Bool {
@@ -52,6 +59,12 @@ pub proof fn consolidated_rules_give_the_same_order(base: Alphabet, target: Alph
     can_follow_statements(base.entries, rules)
       and if base.with_rules(rules) returns rebuilt { sort_alike(rebuilt, target) }
   }
+
+  if consolidated_rules(base, target) returns rules {
+    if base.with_rules(rules) returns rebuilt {
+      same_rules_sort_alike(rebuilt, target, base, rules)
+    }
+  }
 }
 
 pub spec fn sort_alike(one: Alphabet, other: Alphabet) -> Bool {
@@ -64,7 +77,7 @@ pub spec fn sort_alike(one: Alphabet, other: Alphabet) -> Bool {
 
 // Writes a chain for each run of the target's letters that aren't already in place in the source.
 pub fn changes(source: Alphabet, target: Alphabet) -> Text {
-  notation.write_rules(as_statements(changing_rules(source, target)))
+  notation.write_rules(as_statements(changing_rules(source, target), []))
 }
 
 fn changing_rules(source: Alphabet, target: Alphabet) -> List<Rule> {
@@ -242,13 +255,17 @@ pub fn changed_letters(source: Alphabet, target: Alphabet) -> Set<Text> {
   }
 
   rules = changing_rules(source, target)
-  var changed = Set<Text>()
-  for rule in rules { changed.add(rule.letter) }
-  for entry in source.entries {
-    if target.find(entry.letter) is none { changed.add(entry.letter) }
-  }
-
-  changed.extend(source.marks_not_in(target) + target.marks_not_in(source))
+  changed = Set.of(rules.map(rule => rule.letter))
+    .union(Set.of(source.letters_not_in(target)))
+    .union(changed_marks(source, target))
   proof unplaced_letters_agree(source.entries, target.entries, rules, changed)
   changed
+}
+
+fn changed_marks(source: Alphabet, target: Alphabet) -> Set<Text> {
+  claim every mark: Text {
+    result.has(mark) == (source.marks.has(mark) != target.marks.has(mark))
+  }
+
+  Set.of(source.marks_not_in(target)).union(Set.of(target.marks_not_in(source)))
 }

@@ -89,7 +89,7 @@ test "so they do for every two rules on four letters" {
   }
 }
 
-fn changed_marks(earlier: Model, later: Model) -> List<Text> {
+fn skipped_by_one(earlier: Model, later: Model) -> List<Text> {
   (earlier.marks.keys() + later.marks.keys()).filter(
     mark => earlier.marks.has(mark) != later.marks.has(mark)
   )
@@ -104,7 +104,8 @@ test "the changed letters are those that get a rule, are dropped, or just one pr
   (source, target) = (applied(base, earlier.rules), applied(base, later.rules))
   placed = placed_letters(changes(source, target))
   dropped = earlier.numbers.keys().filter(letter => not later.numbers.has(letter))
-  expect changed_letters(source, target) == Set.of(placed + dropped + changed_marks(earlier, later))
+  expect changed_letters(source, target)
+    == Set.of(placed + dropped + skipped_by_one(earlier, later))
   expect changed_letters(target, target).is_empty()
 }
 
@@ -120,7 +121,7 @@ test "a letter that neither proposal places only counts as changed if just one s
   (earlier, later) = (Model(shared_steps + old_steps), Model(shared_steps + new_steps))
   changed = changed_letters(applied(base, earlier.rules), applied(base, later.rules))
   placed = Set.of((shared_steps + old_steps + new_steps).map(step => copy step.letter.text))
-  expect changed.difference(placed) == Set.of(changed_marks(earlier, later)).difference(placed)
+  expect changed.difference(placed) == Set.of(skipped_by_one(earlier, later)).difference(placed)
 }
 
 test "no letter counts as changed when other rules give the same alphabet" (steps: List<Step>) {

@@ -112,12 +112,7 @@ pub spec fn distance_by_rules(base: [Entry], rules: [Rule], from: Str, to: Str) 
   distance_by_rules(base, earlier, from, to)
 }
 
-// The entries are just the letters that the base and the rules define, at the distances they give.
-pub spec fn follows_rules(entries: [Entry], base: [Entry], rules: [Rule]) -> Bool {
-  (every a: Text { has_letter(entries, a) == is_defined(base, rules, a) })
-    and has_ruled_distances(entries, base, rules)
-}
-
+// The entries are at the distances that the base and the rules give.
 pub spec fn has_ruled_distances(entries: [Entry], base: [Entry], rules: [Rule]) -> Bool {
   every a: Text {
     every b: Text {

@@ -73,9 +73,8 @@ fn alphabet_changes(old_alphabet: Alphabet, new_alphabet: Alphabet) -> Text {
   if not rules.is_empty() { text.add("Letters that the new rules place differently:\n") }
   for line in rules.lines() { text.add("  {line}\n") }
 
-  dropped = old_alphabet.entries
-    .map(entry => entry.letter)
-    .filter(letter => new_alphabet.find(letter) is none and not new_alphabet.marks.has(letter))
+  dropped =
+    old_alphabet.letters_not_in(new_alphabet).filter(letter => not new_alphabet.marks.has(letter))
   text.add(line_if_any("Letters that only the old rules have", dropped))
   text.add(line_if_any("Newly skipped", new_alphabet.marks_not_in(old_alphabet)))
   text.add(line_if_any("No longer skipped", old_alphabet.marks_not_in(new_alphabet)))

@@ -24,8 +24,6 @@ pub data Skip { mark: Text, line: Int = 1 }
 // A file of rules is a list of these, which apply in order.
 pub type Statement = place(Rule) | skip(Skip)
 
-pub fn as_statements(rules: [Rule]) -> List<Statement> { rules.map(rule => Statement.place(rule)) }
-
 pub fn parse_rules(text: Str) -> List<Statement> {
   lines = scan.LineIndex.new(text)
   var input = scan.new(text), statements = List<Statement>()

@@ -109,6 +109,8 @@ pub spec fn tie(a: [Rank], b: [Rank]) -> Bool {
 }
 
 pub spec fn SortKey.comes_before(self, other: SortKey) -> Bool {
+  opaque
+
   comes_before(@letters, other.letters)
     or (tie(@letters, other.letters) and is_lower(@marks, other.marks, :letter))
 }
@@ -116,8 +118,22 @@ pub spec fn SortKey.comes_before(self, other: SortKey) -> Bool {
 // What orders two words. The place where marks decide counts marks as well as letters, from 0.
 pub type Decision = by_letters(Difference) | by_marks(at: Size)
 
+// This difference puts the word ahead of the other, and they have no stronger one.
+pub spec fn SortKey.is_first_by(self, other: SortKey, decision: Decision) -> Bool {
+  match decision {
+    :by_letters(Difference { level, at }) => is_lower_at(@letters, other.letters, level, at)
+      and level != :same
+      and (level == :letter or agree(@letters, other.letters, :letter))
+      and (level != :case or agree(@letters, other.letters, :accent))
+    :by_marks(at) => tie(@letters, other.letters) and is_lower_at(@marks, other.marks, :letter, at)
+  }
+}
+
 // Returns none if the words tie.
 pub fn SortKey.decision(self, other: SortKey) -> Decision? {
+  claim (result is not none) == (@comes_before(other) or other.comes_before(self))
+  claim if result is some(found) and not other.comes_before(self) { @is_first_by(other, found) }
+
   if deciding_difference(@letters, other.letters) is some(found) { return :by_letters(found) }
   :by_marks(try first_difference(@marks, other.marks, :letter))
 }
@@ -149,6 +165,12 @@ pub proof fn accents_outrank_case(a: [Rank], b: [Rank], at: Int) {
   require a[at].accent < b[at].accent
 
   claim precedes(a, b) and not precedes(b, a)
+}
+
+// No mark can bring a word ahead of one with an earlier letter, accent or case.
+pub proof fn marks_only_break_ties(a: SortKey, b: SortKey) {
+  require precedes(a.letters, b.letters)
+  claim a.precedes(b) and not b.precedes(a)
 }
 
 // The order never goes in a circle, so every list can be sorted.

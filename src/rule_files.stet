@@ -2,7 +2,7 @@
 // run.
 import ./alphabet { Alphabet, Entry, Marks }
 import ./distances { has_letter, has_ruled_distances }
-import ./notation { Rule, Statement }
+import ./notation { Rule, Skip, Statement }
 
 // The last statement about this text places it, or there's none and the base has it.
 pub spec fn is_letter_after(base: [Entry], statements: [Statement], text: Str) -> Bool {
@@ -53,4 +53,19 @@ pub spec fn follows_statements(
       alphabet.marks.get(a) == skipping_line(base.marks, statements, a)
     })
     and has_ruled_distances(alphabet.entries, base.entries, placings(statements))
+}
+
+// Each of the base's letters and marks is still one or the other, as it is after any rules.
+pub spec fn accounts_for(target: Alphabet, base: Alphabet) -> Bool {
+  every a: Text {
+    if has_letter(base.entries, a) or base.marks.has(a) {
+      has_letter(target.entries, a) or target.marks.has(a)
+    }
+  }
+}
+
+// This names the letter that a skip leaves, which the prover can't guess.
+pub proof fn skip_leaves_a_letter(base: [Entry], earlier: [Statement], skip: Skip, other: Text) {
+  require other != skip.mark, is_letter_after(base, earlier, other)
+  claim is_allowed_after(base, earlier, :skip(skip))
 }

@@ -3,9 +3,10 @@
 part proofs/word_order
 
 import unicode
-import ./alphabet { Entry, Marks }
+import ./alphabet { Alphabet, Entry, Marks }
 import ./distances { distance, has_letter, strength }
 import ./notation { Level }
+import ./ranks { Decision, Difference }
 
 // The text's first `size` bytes are a letter of the alphabet.
 pub spec fn starts_with_letter(entries: [Entry], text: Str, size: Int) -> Bool {
@@ -110,8 +111,8 @@ pub spec fn word_letters(entries: [Entry], marks: Marks, spelling: Str) -> [Str]
 }
 
 // The words don't differ in a letter, an accent or case.
-pub spec fn letters_tie(entries: [Entry], marks: Marks, a: Str, b: Str) -> Bool {
-  match_fully(entries, word_letters(entries, marks, a), word_letters(entries, marks, b), :case)
+pub spec fn letters_tie(entries: [Entry], marks: Marks, a: [Str], b: [Str]) -> Bool {
+  match_fully(entries, without_marks(marks, a), without_marks(marks, b), :case)
 }
 
 // When marks decide, any letter comes before a mark, and marks go in Unicode order.
@@ -132,10 +133,30 @@ pub spec fn marks_lead(marks: Marks, a: [Str], b: [Str]) -> Bool {
 }
 
 // The words are compared without their marks, which only decide if that's a tie.
+pub spec fn pieces_go_before(entries: [Entry], marks: Marks, a: [Str], b: [Str]) -> Bool {
+  opaque
+
+  goes_before(entries, without_marks(marks, a), without_marks(marks, b))
+    or (letters_tie(entries, marks, a, b) and marks_lead(marks, a, b))
+}
+
 pub spec fn sorts_before(entries: [Entry], marks: Marks, a: Str, b: Str) -> Bool {
-  goes_before(entries, word_letters(entries, marks, a), word_letters(entries, marks, b))
-    or (letters_tie(entries, marks, a, b)
-      and marks_lead(marks, word_pieces(entries, a), word_pieces(entries, b)))
+  pieces_go_before(entries, marks, word_pieces(entries, a), word_pieces(entries, b))
+}
+
+// This is `decides` for words that still have their marks, which may be what decides.
+pub spec fn puts_first(
+  entries: [Entry],
+  marks: Marks,
+  a: [Str],
+  b: [Str],
+  decision: Decision,
+) -> Bool {
+  match decision {
+    :by_letters(Difference { level, at }) =>
+      decides(entries, without_marks(marks, a), without_marks(marks, b), level, at)
+    :by_marks(at) => letters_tie(entries, marks, a, b) and marks_lead_at(marks, a, b, at)
+  }
 }
 
 // Apart from the changed letters, both alphabets have the same letters at the same distances.

@@ -4,7 +4,7 @@ import ./alphabet { Alphabet }
 import ./collator { Collator, keys_order_words }
 import ./notation { printable, written }
 import ./ranks { Decision, Difference, SortKey, deciding_difference, precedes }
-import ./word_order { decides, letters_tie, marks_lead_at, sorts_before, word_letters, word_pieces }
+import ./word_order { puts_first, sorts_before, word_letters, word_pieces }
 
 // A word as the collator reads it. Its pieces are its letters and its marks.
 data Reading { spelling: Text, pieces: List<Text>, letters: List<Text>, key: SortKey }
@@ -14,7 +14,7 @@ spec fn are_same(texts: [Text], others: [Str]) -> Bool {
 }
 
 spec fn is_reading(collator: Collator, word: Reading) -> Bool {
-  collator.has_key(word.spelling, word.key)
+  collator.has_key(word_pieces(collator.entries, word.spelling), word.key)
     and are_same(word.pieces, word_pieces(collator.entries, word.spelling))
     and are_same(word.letters, word_letters(collator.entries, collator.marks, word.spelling))
 }
@@ -55,17 +55,6 @@ pub fn short_reason(collator: Collator, earlier: Str, later: Str) -> Text {
 // Two words in their order, and the difference that decides it unless they tie.
 data Verdict { first: Reading, second: Reading, deciding: Decision? }
 
-// This difference puts `a` first, and the words have no stronger one.
-spec fn puts_first(collator: Collator, a: Str, b: Str, decision: Decision) -> Bool {
-  (entries, marks) = (collator.entries, collator.marks)
-  match decision {
-    :by_letters(Difference { level, at }) =>
-      decides(entries, word_letters(entries, marks, a), word_letters(entries, marks, b), level, at)
-    :by_marks(at) => letters_tie(entries, marks, a, b)
-      and marks_lead_at(marks, word_pieces(entries, a), word_pieces(entries, b), at)
-  }
-}
-
 fn Verdict.new(collator: Collator, one: Str, other: Str) -> Verdict {
   spec entries = collator.entries
   claim is_reading(collator, result.first) and is_reading(collator, result.second)
@@ -78,12 +67,20 @@ fn Verdict.new(collator: Collator, one: Str, other: Str) -> Verdict {
   claim (result.deciding is not none)
     == sorts_before(entries, collator.marks, result.first.spelling, result.second.spelling)
   claim if result.deciding is some(found) {
-    puts_first(collator, result.first.spelling, result.second.spelling, found)
+    puts_first(
+      entries,
+      collator.marks,
+      word_pieces(entries, result.first.spelling),
+      word_pieces(entries, result.second.spelling),
+      found,
+    )
   }
 
   var first = Reading(collator, one), second = Reading(collator, other)
-  proof keys_order_words(collator, one, other, first.key, second.key)
-  proof keys_order_words(collator, other, one, second.key, first.key)
+  spec a = word_pieces(entries, one)
+  spec b = word_pieces(entries, other)
+  proof keys_order_words(collator, a, b, first.key, second.key)
+  proof keys_order_words(collator, b, a, second.key, first.key)
   if second.key.precedes(first.key) { swap(edit first, edit second) }
   deciding = first.key.decision(second.key)
   Verdict { first, second, deciding }

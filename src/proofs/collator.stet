@@ -80,9 +80,10 @@ proof fn alike_words_order_alike(
 ) {
   require differ_alike(entries, a, b, a_ranks, b_ranks)
   claim comes_before(a_ranks, b_ranks) == word_order.goes_before(entries, a, b)
+  claim ranks.tie(a_ranks, b_ranks) == word_order.match_fully(entries, a, b, :case)
 }
 
-pub proof fn ranks_order_letters(
+proof fn ranks_order_letters(
   collator: Collator,
   a: [Str],
   b: [Str],
@@ -92,43 +93,61 @@ pub proof fn ranks_order_letters(
   require collator.has_ranks(a, a_ranks), collator.has_ranks(b, b_ranks)
   claim differ_alike(collator.entries, a, b, a_ranks, b_ranks)
   claim comes_before(a_ranks, b_ranks) == word_order.goes_before(collator.entries, a, b)
+  claim ranks.tie(a_ranks, b_ranks) == word_order.match_fully(collator.entries, a, b, :case)
 
   alike_words_order_alike(collator.entries, a, b, a_ranks, b_ranks)
 }
 
 proof fn ranks_order_marks(marks: Marks, a: [Str], b: [Str], a_ranks: [Rank], b_ranks: [Rank]) {
   require has_mark_ranks(marks, a, a_ranks), has_mark_ranks(marks, b, b_ranks)
+  require without_marks(marks, a).size == without_marks(marks, b).size
   claim every at: Int {
     ranks.is_lower_at(a_ranks, b_ranks, :letter, at) == word_order.marks_lead_at(marks, a, b, at)
   }
 
   claim ranks.is_lower(a_ranks, b_ranks, :letter) == word_order.marks_lead(marks, a, b)
+
+  if marks.is_empty() {
+    filter_all(a, piece => not marks.has(piece))
+    filter_all(b, piece => not marks.has(piece))
+  }
 }
 
-pub proof fn keys_order_words(collator: Collator, a: Str, b: Str, a_key: SortKey, b_key: SortKey) {
+pub proof fn keys_order_words(
+  collator: Collator,
+  a: [Str],
+  b: [Str],
+  a_key: SortKey,
+  b_key: SortKey,
+) {
   require collator.has_key(a, a_key), collator.has_key(b, b_key)
-  claim a_key.comes_before(b_key) == sorts_before(collator.entries, collator.marks, a, b)
+  claim a_key.comes_before(b_key)
+    == word_order.pieces_go_before(collator.entries, collator.marks, a, b)
+  claim every decision: ranks.Decision {
+    if a_key.is_first_by(b_key, decision) {
+      word_order.puts_first(collator.entries, collator.marks, a, b, decision)
+    }
+  }
 
-  (entries, marks) = (collator.entries, collator.marks)
+  marks = collator.marks
   ranks_order_letters(
     collator,
-    word_letters(entries, marks, a),
-    word_letters(entries, marks, b),
+    without_marks(marks, a),
+    without_marks(marks, b),
     a_key.letters,
     b_key.letters,
   )
-  ranks_order_marks(
-    marks,
-    word_pieces(entries, a),
-    word_pieces(entries, b),
-    a_key.marks,
-    b_key.marks,
-  )
+  if ranks.tie(a_key.letters, b_key.letters) {
+    ranks_order_marks(marks, a, b, a_key.marks, b_key.marks)
+  }
 }
 
 proof fn ranked_words_are_alphabetical(collator: Collator, words: [Word]) {
-  require is_in_order(words)
-  require every word in words { collator.has_key(word.spelling, word.key) }
+  require is_in_order(words), every word in words { unicode.nfc(word.spelling) returns _ }
+  require every word in words {
+    collator.has_key(word_pieces(collator.entries, word.spelling), word.key)
+  }
+
   claim is_alphabetical(collator.entries, collator.marks, words)
 
   prove every a in words {
@@ -137,6 +156,12 @@ proof fn ranked_words_are_alphabetical(collator: Collator, words: [Word]) {
         == sorts_before(collator.entries, collator.marks, a.spelling, b.spelling)
     }
   } by {
-    keys_order_words(collator, a.spelling, b.spelling, a.key, b.key)
+    keys_order_words(
+      collator,
+      word_pieces(collator.entries, a.spelling),
+      word_pieces(collator.entries, b.spelling),
+      a.key,
+      b.key,
+    )
   }
 }

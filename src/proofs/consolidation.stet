@@ -229,6 +229,121 @@ proof fn rule_settles_its_letter(
   }
 }
 
+// The statements are these rules, and then a skip for each of these marks.
+spec fn places_then_skips(statements: [Statement], rules: [Rule], marks: [Text]) -> Bool {
+  statements.size == rules.size + marks.size and every at, statement in statements {
+    match statement {
+      :place(rule) => at < rules.size and rule == rules[at]
+      :skip(skip) => at >= rules.size and skip.mark == marks[at - rules.size]
+    }
+  }
+}
+
+proof fn skips_apply_last(
+  base: Alphabet,
+  statements: [Statement],
+  rules: [Rule],
+  marks: [Text],
+  a: Text,
+) {
+  require places_then_skips(statements, rules, marks)
+  claim rule_files.placings(statements) == rules
+  claim rule_files.is_letter_after(base.entries, statements, a)
+    == (is_defined(base.entries, rules, a) and not marks.has(a))
+  claim (rule_files.skipping_line(base.marks, statements, a) is not none)
+    == (marks.has(a) or (base.marks.has(a) and not is_defined(base.entries, rules, a)))
+  decreases statements.size
+
+  if marks.size > 0 {
+    skips_apply_last(base, statements[..statements.size - 1], rules, marks[..marks.size - 1], a)
+  } else if rules.size > 0 {
+    skips_apply_last(base, statements[..statements.size - 1], rules[..rules.size - 1], marks, a)
+  }
+}
+
+proof fn base_accepts_statements(
+  base: Alphabet,
+  target: Alphabet,
+  statements: [Statement],
+  rules: [Rule],
+  marks: [Text],
+) {
+  require places_then_skips(statements, rules, marks), can_apply(base.entries, rules)
+  require every entry in target.entries { is_defined(base.entries, rules, entry.letter) }
+  require every mark: Text { marks.has(mark) == target.marks.has(mark) }
+  claim can_follow_statements(base.entries, statements)
+
+  prove every at, statement in statements {
+    rule_files.is_allowed_after(base.entries, statements[..at], statement)
+  } by {
+    if at < rules.size {
+      skips_apply_last(base, statements[..at], rules[..at], [], rules[at].anchor)
+    } else {
+      // The target's first letter is never skipped, so no mark is the only letter.
+      skips_apply_last(
+        base,
+        statements[..at],
+        rules,
+        marks[..at - rules.size],
+        target.entries[0].letter,
+      )
+    }
+  }
+}
+
+// This is `follows_statements`, except that it doesn't matter which line skipped a mark.
+spec fn call_for(statements: [Statement], base: Alphabet, target: Alphabet) -> Bool {
+  has_ruled_distances(target.entries, base.entries, rule_files.placings(statements))
+    and every a: Text {
+      has_letter(target.entries, a) == rule_files.is_letter_after(base.entries, statements, a)
+        and target.marks.has(a) == (rule_files.skipping_line(base.marks, statements, a) is not none)
+    }
+}
+
+proof fn statements_call_for_target(
+  base: Alphabet,
+  target: Alphabet,
+  statements: [Statement],
+  rules: [Rule],
+  marks: [Text],
+) {
+  require places_then_skips(statements, rules, marks)
+  require accounts_for(target, base), has_ruled_distances(target.entries, base.entries, rules)
+  require every entry in target.entries { is_defined(base.entries, rules, entry.letter) }
+  require every rule in rules { has_letter(target.entries, rule.letter) }
+  require every mark: Text { marks.has(mark) == target.marks.has(mark) }
+  claim call_for(statements, base, target)
+
+  skips_apply_last(base, statements, rules, marks, "")
+  prove every a: Text {
+    has_letter(target.entries, a) == rule_files.is_letter_after(base.entries, statements, a)
+      and target.marks.has(a) == (rule_files.skipping_line(base.marks, statements, a) is not none)
+  } by {
+    skips_apply_last(base, statements, rules, marks, a)
+  }
+}
+
+proof fn same_rules_sort_alike(one: Alphabet, other: Alphabet, base: Alphabet, rules: [Statement]) {
+  require follows_statements(one, base, rules), call_for(rules, base, other)
+  claim sort_alike(one, other)
+
+  unchanged_alphabets_sort_alike(one, other, Set<Text>())
+}
+
+proof fn unchanged_alphabets_sort_alike(one: Alphabet, other: Alphabet, changed: Set<Text>) {
+  require changed.is_empty(), agree_except(one.entries, other.entries, changed)
+  require skip_alike_except(one.marks, other.marks, changed)
+  claim sort_alike(one, other)
+
+  prove every a: Text {
+    every b: Text {
+      sorts_before(one.entries, one.marks, a, b) == sorts_before(other.entries, other.marks, a, b)
+    }
+  } by {
+    word_order.unchanged_words_sort_alike(one, other, changed, unicode.nfc(a), unicode.nfc(b))
+  }
+}
+
 proof fn unplaced_letters_keep_distance(base: [Entry], rules: [Rule], a: Str, b: Str) {
   require every rule in rules { rule.letter != a and rule.letter != b }
   claim distance_by_rules(base, rules, a, b) == distance(base, a, b)

@@ -18,6 +18,7 @@ proof fn unaffected_words_keep_order(
   is_affected: [Bool],
 ) {
   require word_order.agree_except(was.entries, now.entries, changed)
+  require word_order.skip_alike_except(was.marks, now.marks, changed)
   require collator.is_alphabetical(was.entries, was.marks, old_order)
   require collator.is_alphabetical(now.entries, now.marks, new_order)
   require has_places(words, old_order, new_order), new_order.all_distinct(word => word.position)
@@ -35,8 +36,8 @@ proof fn unaffected_words_keep_order(
     }
   } by {
     (a, b) = (unicode.nfc(words[i].spelling), unicode.nfc(words[j].spelling))
-    word_order.unchanged_words_sort_alike(was.entries, now.entries, changed, a, b)
-    word_order.unchanged_words_sort_alike(was.entries, now.entries, changed, b, a)
+    word_order.unchanged_words_sort_alike(was, now, changed, a, b)
+    word_order.unchanged_words_sort_alike(was, now, changed, b, a)
   }
 }
 
