@@ -140,6 +140,8 @@ pub fn SortKey.decision(self, other: SortKey) -> Decision? {
 
 pub fn SortKey.precedes(self, other: SortKey) -> Bool {
   claim result == @comes_before(other)
+  claim never panics
+  claim terminates
 
   match @decision(other) {
     some(:by_letters(difference)) => difference.puts_first(@letters, other.letters)

@@ -1,7 +1,7 @@
 part of collator
 
 proof fn words_can_be_sorted(words: [Word]) {
-  claim is_strict_weak_order(words, (a, b) => a.key.comes_before(b.key))
+  claim is_strict_weak_order(words, (a, b) => a.key.precedes(b.key))
 
   prove every a in words {
     every b in words {
