@@ -189,7 +189,6 @@ pub fn Collator.key_of_pieces(self, pieces: [Str]) -> SortKey {
   claim @has_key(pieces, result)
 
   if @marks.is_empty() {
-    proof filter_all(pieces, piece => not @marks.has(piece))
     return SortKey { letters: pieces.map(letter => @rank(letter)), marks: [] }
   }
 

@@ -107,6 +107,7 @@ proof fn ranks_order_marks(marks: Marks, a: [Str], b: [Str], a_ranks: [Rank], b_
 
   claim ranks.is_lower(a_ranks, b_ranks, :letter) == word_order.marks_lead(marks, a, b)
 
+  // With no marks, the words have as many pieces as letters, so neither ends first.
   if marks.is_empty() {
     filter_all(a, piece => not marks.has(piece))
     filter_all(b, piece => not marks.has(piece))

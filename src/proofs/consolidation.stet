@@ -214,8 +214,6 @@ proof fn rule_settles_its_letter(
 
   entries = target.entries
   more = rules + [rule]
-  prove position(entries, rule.letter) == at
-  prove can_apply(source.entries, more)
   prove every i, from in entries {
     every j, to in entries {
       if is_settled(target, kept, at + 1, i) and is_settled(target, kept, at + 1, j) {
