@@ -34,7 +34,8 @@ reader goes away, as with `| head`, it's 141.
 
 ## Writing rules
 
-The notation is a part of CLDR's. Rules apply in order, and may run over several lines.
+The notation is a part of CLDR's, apart from `[skip …]`, which isn't CLDR's. Rules apply in order,
+and may run over several lines.
 
 | Write | To say |
 |-|-|
@@ -44,6 +45,7 @@ The notation is a part of CLDR's. Rules apply in order, and may run over several
 | `&v = w` | w sorts the same as v |
 | `&n < nj <<< Nj <<< NJ` | nj counts as one letter. Each sign goes on from the letter before it |
 | `&[before 1]b < á` | á goes just before b. `[before 2]` goes with `<<`, and `[before 3]` with `<<<` |
+| `[skip '-' ' ' '' ʹ \u00AD]` | these characters are *marks*, which are skipped |
 | `'-'`, `\-`, `''`, `\u0301` | ASCII punctuation, an apostrophe, or a character by its code |
 | `# text` | a comment |
 
@@ -57,43 +59,64 @@ The notation is a part of CLDR's. Rules apply in order, and may run over several
 - The base alphabet is space, `-`, `'`, `.`, 0 to 9, and a to z with capitals. `--base FILE` names
   another, written as one chain such as `a <<< A < b <<< B`. Use consolidated rules with the base
   that they were made for.
-- A character that's not in the alphabet sorts after all of it, with a warning.
+- A character that's neither in the alphabet nor skipped sorts after all of it, with a warning.
+
+## Skipping marks
+
+With `[skip '-' '']`, e-poasta sorts under ep, and guos'si beside guossi. Nothing is skipped unless a
+rule says so, and marks stay in the printed spelling.
+
+- The list may stand wherever `&` may, and ends the chain before it. Each item is one character,
+  written as letters are.
+- A mark leaves the alphabet, so it can't follow `&`. A later rule that places it makes it a letter
+  again. The alphabet's only letter can't be skipped, and a base alphabet can't skip.
+- A word is split with its marks still in it. So a defined letter `n'` still matches when the
+  apostrophe is skipped, and n-j is never nj.
+- Marks only decide when letters, accents and case all tie. At the first difference from the left, a
+  word that has ended comes first, then one with a letter, then one with a mark, in Unicode order:
+  `ab`, `ab-`, `a b`, `a-b`, `-ab`, `Ab`. `why` and `compare` write such a difference as `<<<<`, which
+  rules can't use.
+- An entry of only marks comes before those with letters. A blank line is still dropped.
 
 ## What's proved, and what's tested
 
 The proofs start from rules, a base alphabet and words that have been read, and stop before the
 output is worded. They cover the runs that finish, and don't rule out a crash. They take Stet's
-Unicode normalization as given. src/distances.stet says what a rule means, and src/word_order.stet
-what order an alphabet gives to words. The longer proofs are in src/proofs/.
+Unicode normalization as given. src/distances.stet says what a rule means, src/rule_files.stet what a
+file of them does, and src/word_order.stet what order an alphabet gives to words. The longer proofs
+are in src/proofs/.
 
 Proved:
 - **Rules.** A rule puts its letter on the side of its anchor that it says, differing by its sign,
   with only the anchor's weaker forms between them. All the other letters keep their order, and
-  differ from each other by as much as before. A list of rules gives the alphabet that they call for
-  in turn, and is refused just when an anchor isn't defined yet or is the rule's own letter. Applying
-  a rule records it as the origin of its letter, and of no other.
-- **Splitting.** A word is split into the longest defined letter at each point, or one character
-  where there's none, and no character is lost.
+  differ from each other by as much as before, as they do when a letter is skipped. Nothing is both a
+  letter and a mark. A list of rules gives the letters and marks that they call for in turn. It's
+  refused just when an anchor isn't a letter by then or is the rule's own letter, or a skip would
+  leave no letter. Applying a rule records it as the origin of its letter, and of no other, and each
+  mark has the line of the last rule that skipped it.
+- **Splitting.** A word is split, with its marks in it, into the longest defined letter at each
+  point, or one character where there's none, and no character is lost.
 - **Sorting.** The same spellings come back, each as often as it was given, in the alphabet's order:
-  a letter difference anywhere outranks accents, which outrank case. Undefined characters come after
-  the alphabet, in Unicode order, and ties stay in the list's order.
+  a letter difference anywhere outranks accents, which outrank case. Marks only decide when all three
+  tie, and then as described above. Undefined characters come after the alphabet, in Unicode order,
+  and ties stay in the list's order.
 - **Why.** It puts two words in that same order, and finds a tie just when there is one. Otherwise
-  the place and the level that it finds are those of the difference that decides.
+  the place and the level that it finds are those of the difference that decides, marks included.
 - **Comparing.** Each word's old and new places are those in the two sorted lists. The words that
-  stay keep their order. A word that moves has a changed letter, and has really passed the word that
-  it names, which stays. The changed letters are just those that get a rule in the report, or that
-  only the old alphabet has, and all the others sort alike in both alphabets. Which of two letters
-  counts as changed when they pass each other is only tested.
+  stay keep their order. A word that moves has a changed letter or mark, and has really passed the
+  word that it names, which stays. The changed ones are just those that get a rule in the report,
+  that only the old alphabet has, or that just one proposal skips. All the others sort alike in both
+  alphabets. Which of two letters counts as changed when they pass each other is only tested.
 - **Consolidating.** The consolidated rules apply to the base without a refusal, place no letter
-  twice, and order any two words as the originals' alphabet does. This stops before they're written
-  as text.
+  twice, and order any two words as the originals' alphabet does, marks included. This stops before
+  they're written as text.
 
 Checked on every run: before that text is printed, it's read back, applied to the base and compared
-with the alphabet that the originals give. If they differed, the command would stop.
+with the letters and marks that the originals give. If they differed, the command would stop.
 
-Only tested: reading and writing the notation, the built-in base alphabet, reading word lists,
-passing the right files to the proved code, the warning, and the wording of all output, including
-the reasons in `compare`'s table. The order, the warning, the letters and lines that `why` names,
-`compare`'s table and the consolidated text are compared with a separate plain model, on generated
-rules and words that have punctuation and accents typed apart from their letters. The rest is tested
-mostly on examples.
+Only tested: reading and writing the notation, including that a mark is one character, the built-in
+base alphabet, reading word lists, passing the right files to the proved code, the warning, and the
+wording of all output, including its lists of marks and the reasons in `compare`'s table. The order,
+the warning, the letters, marks and lines that `why` names, `compare`'s table and the consolidated
+text are compared with a separate plain model, on generated rules and words that have skipped marks,
+punctuation and accents typed apart from their letters. The rest is tested mostly on examples.
