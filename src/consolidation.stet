@@ -29,6 +29,7 @@ fn consolidated_rules(base: Alphabet, target: Alphabet) -> List<Statement> {
   proved require accounts_for(target, base)
   claim can_follow_statements(base.entries, result)
   claim call_for(result, base, target)
+  claim rule_files.placings(result).all_distinct(rule => rule.letter)
 
   // No letter is preferred, so that any rules for one alphabet give the same text.
   rules = placing_rules(base, target, [])

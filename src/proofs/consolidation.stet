@@ -310,7 +310,7 @@ proof fn statements_call_for_target(
   require every entry in target.entries { is_defined(base.entries, rules, entry.letter) }
   require every rule in rules { has_letter(target.entries, rule.letter) }
   require every mark: Text { marks.has(mark) == target.marks.has(mark) }
-  claim call_for(statements, base, target)
+  claim call_for(statements, base, target) and rule_files.placings(statements) == rules
 
   skips_apply_last(base, statements, rules, marks, "")
   prove every a: Text {
