@@ -1,9 +1,11 @@
 # Notes
 
 ## Open questions
-- **Is a line of only spaces an entry, once the space is skipped?** An entry of only marks is kept,
-  but a blank line has never been an entry. It's still dropped, so that two proposals always sort
-  the same list.
+- **Is a line of only tabs, or tabs and spaces, an entry?** It could be read as a headword and a
+  gloss that are both blank. It's how a spreadsheet writes an empty row, so it's still dropped.
+- **May a gloss hold a line break?** Some spreadsheets write one inside a cell as a vertical tab or
+  U+2028, or put the cell in quotes. Every line break still ends the entry, so what follows it is
+  sorted as an entry of its own.
 
 ## Rules that must always hold
 1. A letter difference anywhere in a word outranks accent differences, which outrank case.
@@ -18,6 +20,10 @@
 8. Marks, which are the characters that rules skip, never decide between words that differ in a
    letter, an accent or case. They stay in the printed spelling.
 9. Nothing is skipped unless a rule says so, and nothing is both a letter and a mark.
+10. A gloss, which is what follows the first tab on a word list's line, never decides the order of
+    two entries. Those whose headwords tie stay in the list's order.
+11. Each gloss is printed with its own headword, exactly as it was written.
+12. A line without a tab is all headword, so glosses change no answer for a list without tabs.
 
 ## Other rules
 - Within a level, the leftmost difference decides, and a word precedes a longer one that it starts.
@@ -32,6 +38,10 @@
 - In every file, a line ends at LF, CR LF, a lone CR or any other of Unicode's line breaks.
 - Only blank lines, line endings and a byte-order mark are dropped from a word list. Repeats and
   spaces around a word are kept, and the output's lines end in LF.
+- A line of only spaces or tabs is blank, even when the space is skipped. A line with a gloss is
+  kept even if its headword is empty or only spaces, and an empty headword sorts first.
+- A tab ends a headword even if the rules place or skip the tab. `why` takes words and not a list,
+  so there a tab is a character like any other.
 - The warning lists the first 20 undefined characters, and counts the rest. It doesn't change the
   exit code.
 - Consolidated rules depend only on the base and the resulting alphabet. They place no letter twice,
