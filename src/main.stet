@@ -10,6 +10,7 @@ import ./consolidation
 import ./move_report
 import ./notation
 import ./rule_report
+import ./word_list
 import ./word_report
 
 // Sorts words by alphabet order rules, such as: &c < č <<< Č
@@ -19,7 +20,7 @@ data Options {
 }
 
 type Command =
-  // sort a list that has a word on each line
+  // sort a list by its headwords: the text of each line, up to any tab
   | sort(rules: cli.File, words: cli.FileOrDash?)
   // put each rule in words, and show the alphabet that they give
   | explain(rules: cli.File)
@@ -85,8 +86,6 @@ fn apply_file(base: Alphabet, file: cli.File) -> Alphabet {
   in_file(file, () => base.with_rules(notation.parse_rules(text)))
 }
 
-fn word_lines(text: Str) -> List<Str> { text.lines().filter(line => not line.is_blank()) }
-
 const max_listed_characters = 20
 
 fn warn_of_undefined(rules: cli.File, collator: Collator, spellings: [Str]) {
@@ -105,10 +104,10 @@ fn warn_of_undefined(rules: cli.File, collator: Collator, spellings: [Str]) {
 fn sort_list(base: Alphabet, rules: cli.File, list: cli.File?) -> Text {
   collator = Collator(apply_file(base, rules))
   text = read_text(list)
-  spellings = word_lines(text)
-  warn_of_undefined(rules, collator, spellings)
+  lines = word_list.entry_lines(text)
+  warn_of_undefined(rules, collator, word_list.headwords(lines))
   var output = ""
-  for word in collator.sort(spellings) { output.add("{word.spelling}\n") }
+  for line in word_list.sort(collator, lines) { output.add("{line}\n") }
   output
 }
 
@@ -133,7 +132,7 @@ fn compare_files(
   old_alphabet = apply_file(base, old_rules)
   new_alphabet = apply_file(base, new_rules)
   text = read_text(list)
-  spellings = word_lines(text)
+  spellings = word_list.entry_lines(text)
   warn_of_undefined(old_rules, Collator(old_alphabet), spellings)
   warn_of_undefined(new_rules, Collator(new_alphabet), spellings)
   move_report.describe_moves(old_alphabet, new_alphabet, spellings, lists_shifts)

@@ -1,12 +1,25 @@
 // These tests run the real main on a simulated machine.
 import server/scenarios { CommandResult, run_command, start_command, write_file }
-import ./model { Model, Spelling, Step, shown, small_base, spell }
+import ./model { Model, Row, Spelling, Step, shown, small_base, spell }
+
+const sami_rules = """
+  # An order for Northern Sámi.
+  &a < á <<< Á
+  &c < č <<< Č
+  &d < đ <<< Đ
+  &n < ŋ <<< Ŋ
+  &s < š <<< Š
+  &t < ŧ <<< Ŧ
+  &z < ž <<< Ž
+
+  """
 
 fn with_tool(scene: fn()) {
   files = [
     ("now", "&c < č <<< Č\n&a < á <<< Á\n"),
     ("words", "dálvi\nČáhci\ncuoppu\nčáhci\n"),
     ("small", small_base),
+    ("sami", sami_rules),
   ]
 
   scenarios.run(main, autostart: false, files: files.map(x => (x.0, x.1.bytes)), scene)
@@ -98,8 +111,8 @@ test "how lines end makes no difference to any command" (ends: [LineEnd; 3]) wit
 test "sort warns of characters that aren't in the alphabet" with scenarios {
   with_tool(() => {
     warning = "alphabet: warning: not in the alphabet of now, so put after all its letters:"
-    expect run_command("sort now", input: "é\nz\ta\né\n")
-      == CommandResult { stdout: "z\ta\né\né\n", stderr: "{warning} \\u0009 é\n" }
+    expect run_command("sort now", input: "é\nz\u{8}a\né\n")
+      == CommandResult { stdout: "z\u{8}a\né\né\n", stderr: "{warning} \\u0008 é\n" }
     expect run_command("sort now", input: "абвгдежзийклмнопрстуфх").stderr
       == "{warning} а б в г д е ж з и й к л м н о п р с т у and 2 more\n"
   })
@@ -130,6 +143,79 @@ test "sort prints what the model does" (steps: List<Step>, spellings: List<Spell
     undefined = expected.undefined(without_blanks(words)).map(shown).join(" ")
     warning = "alphabet: warning: not in the alphabet of rules, so put after all its letters:"
     expect outcome.stderr == if undefined == "" { "" } else { "{warning} {undefined}\n" }
+  })
+}
+
+test "sort orders entries by their headwords" with scenarios {
+  with_tool(() => {
+    write_file("list", "jahki\tår\nčáhci\tvann\nja\tog\ncuoppu\tfrosk\n")
+    expect run_command("sort sami list")
+      == prints("cuoppu\tfrosk\nčáhci\tvann\nja\tog\njahki\tår\n")
+  })
+}
+
+test "homographs stay in the list's order" with scenarios {
+  with_tool(() => {
+    list = "vuovdi\tskog\nVuovdi\tet navn\nvuovdi\tselger\nvuovdi\nvuovdi\t\nvuotna\tfjord\n"
+    expect run_command("sort sami", input: list)
+      == prints("vuotna\tfjord\nvuovdi\tskog\nvuovdi\tselger\nvuovdi\nvuovdi\t\nVuovdi\tet navn\n")
+  })
+}
+
+test "a headword keeps its spaces, and a gloss keeps its spaces and tabs" with scenarios {
+  with_tool(() => {
+    list = "guolli \tn.\tfisk\r\nguolli\tn.\t fisk \t\r\njahki\t\tår\r\nčáhci\tn.\tvann\r\n"
+    expect run_command("sort sami", input: list)
+      == prints("čáhci\tn.\tvann\nguolli\tn.\t fisk \t\nguolli \tn.\tfisk\njahki\t\tår\n")
+  })
+}
+
+test "a headword's marks break a tie, whatever its gloss" with scenarios {
+  with_tool(() => {
+    write_file("rules", sami_rules + "[skip '-' '' ' ']\n")
+    list = "guos'si\ta\ne-poasta\te-post\n   \nguossi\tb\neadni\tmor\n"
+    expect run_command("sort rules", input: list)
+      == prints("eadni\tmor\ne-poasta\te-post\nguossi\tb\nguos'si\ta\n")
+  })
+}
+
+test "sort warns only of what's in headwords" with scenarios {
+  with_tool(() => {
+    gloss = each("kafe", "kafé på øya")
+    expect run_command("sort sami", input: "kaféa\t{gloss}\nkafz\tx\nkafe\tx\n") == CommandResult {
+      stdout: "kafe\tx\nkafz\tx\nkaféa\t{gloss}\n",
+      stderr: "alphabet: warning: not in the alphabet of sami, so put after all its letters: é\n",
+    }
+  })
+}
+
+test "a gloss without a headword is kept, and an empty row is dropped" with scenarios {
+  with_tool(() => {
+    expect run_command("sort sami", input: "a\n\t\t\n \tx\n\tz\n \t \n\ty\n")
+      == prints("\tz\n\ty\n \tx\na\n")
+  })
+}
+
+test "a tab ends the headword even if the rules name it" with scenarios {
+  with_tool(() => {
+    write_file("rules", each(`[skip \u0009]`, `&z < \u0009`, `&z < a\u0009`))
+    expect run_command("sort rules", input: "ab\na\tz\na\tc\n") == prints("a\tz\na\tc\nab\n")
+  })
+}
+
+test "sort prints a list with glosses as the model does" (steps: List<Step>, rows: List<Row>)
+    with scenarios {
+  expected = Model(steps)
+  entries = rows.filter(row => not row.is_blank())
+  with_tool(() => {
+    write_file("rules", expected.rules)
+    write_file("list", as_lines(rows.map(row => row.line())))
+    undefined = expected.undefined(entries.map(row => row.word())).map(shown).join(" ")
+    warning = "alphabet: warning: not in the alphabet of rules, so put after all its letters:"
+    expect run_command("sort --base small rules list") == CommandResult {
+      stdout: as_lines(expected.sorted_rows(entries).map(row => row.line())),
+      stderr: if undefined == "" { "" } else { "{warning} {undefined}\n" },
+    }
   })
 }
 

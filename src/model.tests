@@ -171,6 +171,22 @@ pub fn short_words() -> List<Text> {
   words
 }
 
+// An entry of a word list. Its gloss has any number of columns, which may be empty.
+pub data Row { headword: Spelling?, gloss: List<Spelling?> }
+
+fn cell_text(cell: Spelling?) -> Text {
+  spelling = cell else return ""
+  spell([spelling])[0]
+}
+
+pub fn Row.word(self) -> Text { cell_text(@headword) }
+
+pub fn Row.line(self) -> Text {
+  @word() + @gloss.map(cell => "\t" + cell_text(cell)).join("")
+}
+
+pub fn Row.is_blank(self) -> Bool { @line().replace(" ", "").replace("\t", "") == "" }
+
 pub fn Model.split(self, word: Str) -> List<Text> {
   text = composed(word)
   var rest = text[..], letters = List<Text>()
@@ -198,6 +214,8 @@ pub fn Model.key(self, word: Str) -> (List<Int>, List<Int>, List<Int>, List<Int>
 }
 
 pub fn Model.sorted(self, words: [Text]) -> List<Text> { words.sorted_by(word => @key(word)) }
+
+pub fn Model.sorted_rows(self, rows: [Row]) -> List<Row> { rows.sorted_by(row => @key(row.word())) }
 
 // Returns the index of the letter that puts one word ahead of another, and the two letters with
 // their sign, as in `c < č`. Returns none if the words tie.

@@ -18,6 +18,13 @@ grep -q '^468,559 of 1,000,000 words move' report  # All but 9^6 of them have a 
 sed 's/a/a-/g' expected > hyphenated
 LC_ALL=C sort -r hyphenated | "$PROGRAM" sort skipping | cmp hyphenated -
 
+# Each of half a million headwords has two glosses, which stay in the list's order.
+head -n 500000 expected > headwords
+awk '{ print $0 "\tø\t" NR; print $0 "\tå\t" NR }' headwords > glossed
+{ grep ø glossed | LC_ALL=C sort -r; grep å glossed; } > entries
+"$PROGRAM" sort current entries 2> err | cmp glossed -
+test ! -s err
+
 # Ten thousand letters are each placed straight after z, which reverses them.
 seq 10000 | sed 's/.*/\&z < x&/' > many
 "$PROGRAM" explain many > report

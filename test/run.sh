@@ -26,6 +26,11 @@ done
 # U+10FEE1 is a real character too, though it's what that á arrives as.
 "$PROGRAM" why rules "$(printf '\364\217\273\241')" b | grep -qF 'b < \U0010FEE1,'
 
+# Only a list has glosses, so a tab is a part of the word that why is given.
+"$PROGRAM" why rules "$(printf 'ja\tog')" jahki > out 2> err
+grep -qF 'h < \u0009,' out
+grep -qF 'its letters: \u0009' err
+
 if [ -c /dev/full ]; then
   code=0
   "$PROGRAM" sort rules words > /dev/full 2> err || code=$?
