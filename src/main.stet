@@ -132,7 +132,8 @@ fn compare_files(
   old_alphabet = apply_file(base, old_rules)
   new_alphabet = apply_file(base, new_rules)
   text = read_text(list)
-  spellings = word_list.entry_lines(text)
+  lines = word_list.entry_lines(text)
+  spellings = word_list.headwords(lines)
   warn_of_undefined(old_rules, Collator(old_alphabet), spellings)
   warn_of_undefined(new_rules, Collator(new_alphabet), spellings)
   move_report.describe_moves(old_alphabet, new_alphabet, spellings, lists_shifts)

@@ -359,6 +359,53 @@ test "compare names dropped letters and ties, and warns for each proposal" with 
   })
 }
 
+test "compare shows just the headwords, and counts each homograph" with scenarios {
+  with_tool(() => {
+    write_file("new", sami_rules + "&n < nj <<< Nj <<< NJ\n")
+    write_file(
+      "list",
+      "njálbmi\tmunn\nnuorra\tung\nnjuolla\tpil\nja\tog\nnjuolla\tviser\njahki\tår\noahppa\tlære\n",
+    )
+    expect run_command("compare --all sami new list") == prints("""
+      Letters that the new rules place differently:
+        &n < nj <<< Nj <<< NJ
+
+      3 of 7 words move, and 1 more only shifts to make room.
+
+      word     old  new  now           because  was
+      nuorra     6    3  shifts
+      njálbmi    3    4  after nuorra  n < nj   j < u
+      njuolla    4    5  after nuorra  n < nj   j < u
+      njuolla    5    6  after nuorra  n < nj   j < u
+
+      """)
+  })
+}
+
+test "compare counts a gloss without a headword, but not an empty row" with scenarios {
+  with_tool(() => {
+    expect run_command("compare sami sami", input: "ja\tog\n\t\t\n\tår\n")
+      == prints("Both sets of rules give the same alphabet.\n\n0 of 2 words move.\n")
+  })
+}
+
+test "glosses make no difference to compare's report or warnings" (
+  old_steps: List<Step>,
+  new_steps: List<Step>,
+  rows: List<Row>,
+) with scenarios {
+  // Without its gloss, a blank headword would be a blank line.
+  entries = rows.filter(row => not row.word().is_blank())
+  with_tool(() => {
+    write_file("old", Model(old_steps).rules)
+    write_file("new", Model(new_steps).rules)
+    command = "compare --all --base small old new"
+    expected = run_command(command, input: as_lines(entries.map(row => row.word())))
+    expect expected.exit_code == 0
+    expect run_command(command, input: as_lines(entries.map(row => row.line()))) == expected
+  })
+}
+
 test "consolidate applies its files in order" with scenarios {
   with_tool(() => {
     write_file("change", "&a << á <<< Á\n&č < ʒ")
