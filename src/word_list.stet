@@ -1,16 +1,46 @@
 // A word list has an entry on each line: a headword, and perhaps a tab and a gloss.
-import ./collator { Collator }
+part proofs/word_list
+
+import ./collator { Collator, Word }
+import ./word_order { sorts_before }
 
 pub fn entry_lines(text: Str) -> List<Str> { text.lines().filter(line => not line.is_blank()) }
 
-fn headword(line: Str) -> Str { line.cut('\t').0 }
+fn headword(line: Str) -> Str {
+  claim line.starts_with(result) and not result.has('\t')
+  claim result == line or line.get(result.size) == '\t'
 
-pub fn headwords(lines: [Str]) -> List<Str> { lines.map(line => headword(line)) }
+  line.cut('\t').0
+}
+
+pub fn headwords(lines: [Str]) -> List<Str> {
+  claim result.size == lines.size and every at, line in lines { result[at] == headword(line) }
+  claim if lines.all(line => not line.has('\t')) { result == lines }
+
+  lines.map(line => headword(line))
+}
 
 // Returns the whole lines, in the order of their headwords.
 pub fn sort(collator: Collator, lines: [Str]) -> List<Str> {
   from lines
 
+  // No gloss is lost, changed or given to another headword.
+  claim is_permutation(result, lines)
+
+  // Each line goes where its headword would in a list with no glosses, even if there's a tie.
+  claim every place, word in collator.sort(headwords(lines)) {
+    result[place] == lines[word.position]
+  }
+
+  // A reader who looks only at the headwords never finds one out of order.
+  claim every j in 0..result.size {
+    every i in 0..j {
+      not sorts_before(collator.entries, collator.marks, headword(result[j]), headword(result[i]))
+    }
+  }
+
   spellings = headwords(lines)
-  collator.sort(spellings).map(word => lines[word.position])
+  order = collator.sort(spellings)
+  proof each_line_is_taken_once(order, lines)
+  order.map(word => lines[word.position])
 }
