@@ -18,12 +18,10 @@ proof fn each_line_is_taken_once(order: [Word], lines: [Str]) {
   prove every at: Int { taken.count_of(at) == positions.count_of(at) } by {
     distinct_items_occur_once(taken, at)
     distinct_items_occur_once(positions, at)
-    prove taken.has(at) == (0 <= at < lines.size)
     prove if 0 <= at < lines.size { positions[at] == at }
   }
 
   prove is_permutation(taken, positions)
   permutation_map(taken, positions, at => lines[at])
-  prove positions.map(at => lines[at]) == lines
   prove taken.map(at => lines[at]) == order.map(word => lines[word.position])
 }
