@@ -27,10 +27,35 @@ When two words pass each other, one with a changed letter is said to *move*. The
 move keep their order, and `--all` also lists those of them that *shift* to make room. To ask `why`
 about a word that starts with a hyphen, put `--` before the words.
 
-Files are UTF-8. A word list has a word on each line, and is read from standard input if you name
+Files are UTF-8. A word list has an entry on each line, and is read from standard input if you name
 none. The exit code is 1 for a mistake in a file, which is reported with its line, 2 for a wrong
 command line or a file that can't be read, and 3 if the output couldn't be written. If the output's
 reader goes away, as with `| head`, it's 141.
+
+## Lists with glosses
+
+A list may come from a spreadsheet, with tabs between its columns. The text before a line's first tab
+is its *headword*, and the rest is its *gloss*. This needs no option.
+
+    out/alphabet sort samples/current.rules samples/glossary.txt
+
+That prints:
+
+    cuoppu	frosk
+    čáhci	vann
+    ja	og
+    jahki	år
+    vuovdi	skog
+    vuovdi	selger
+
+- A line without a tab is all headword. Spaces before the tab belong to the headword. A gloss may be
+  empty, or hold more tabs, but no line break.
+- `sort` orders the entries by their headwords, and prints each line whole. Entries whose headwords
+  tie stay in the list's order.
+- The warning about characters that aren't in the alphabet looks only at headwords.
+- `compare` shows just the headwords. Each entry counts as one word, even if another has the same
+  headword.
+- A line of only spaces or tabs is dropped. A gloss with an empty headword is kept, and comes first.
 
 ## Writing rules
 
@@ -100,6 +125,11 @@ Proved:
   a letter difference anywhere outranks accents, which outrank case. Marks only decide when all three
   tie, and then as described above. Undefined characters come after the alphabet, in Unicode order,
   and ties stay in the list's order.
+- **Glosses.** A headword is its line up to the first tab, or the whole line if there's none. Sorting
+  gives back the same whole lines, each as often as it was given, so a gloss stays unchanged with its
+  own headword. Each line goes where its headword would go if the headwords were sorted alone, so a
+  gloss never decides the order, even in a tie. That `compare` and the warning are given just the
+  headwords is only tested.
 - **Why.** It puts two words in that same order, and finds a tie just when there is one. Otherwise
   the place and the level that it finds are those of the difference that decides, marks included.
 - **Comparing.** Each word's old and new places are those in the two sorted lists. The words that
@@ -115,8 +145,9 @@ Checked on every run: before that text is printed, it's read back, applied to th
 with the letters and marks that the originals give. If they differed, the command would stop.
 
 Only tested: reading and writing the notation, including that a mark is one character, the built-in
-base alphabet, reading word lists, passing the right files to the proved code, the warning, and the
+base alphabet, reading a list's lines, passing the right files to the proved code, the warning, and the
 wording of all output, including its lists of marks and the reasons in `compare`'s table. The order,
 the warning, the letters, marks and lines that `why` names, `compare`'s table and the consolidated
 text are compared with a separate plain model, on generated rules and words that have skipped marks,
-punctuation and accents typed apart from their letters. The rest is tested mostly on examples.
+punctuation and accents typed apart from their letters. So is what `sort` prints for lists with
+glosses. The rest is tested mostly on examples.

@@ -1,0 +1,6 @@
+jahki	år
+vuovdi	skog
+čáhci	vann
+ja	og
+vuovdi	selger
+cuoppu	frosk
