@@ -105,49 +105,55 @@ rule says so, and marks stay in the printed spelling.
 
 ## What's proved, and what's tested
 
-The proofs start from rules, a base alphabet and words that have been read, and stop before the
-output is worded. They cover the runs that finish, and don't rule out a crash. They take Stet's
-Unicode normalization as given. src/distances.stet says what a rule means, src/rule_files.stet what a
-file of them does, and src/word_order.stet what order an alphabet gives to words. The longer proofs
-are in src/proofs/.
+The proofs start once the files have been read, and stop before the output is worded. They cover the
+runs that finish, and don't rule out a crash. They trust Stet's Unicode library to join accents to
+their letters.
 
 Proved:
-- **Rules.** A rule puts its letter on the side of its anchor that it says, differing by its sign,
-  with only the anchor's weaker forms between them. All the other letters keep their order, and
-  differ from each other by as much as before, as they do when a letter is skipped. Nothing is both a
-  letter and a mark. A list of rules gives the letters and marks that they call for in turn. It's
-  refused just when an anchor isn't a letter by then or is the rule's own letter, or a skip would
-  leave no letter. Applying a rule records it as the origin of its letter, and of no other, and each
-  mark has the line of the last rule that skipped it.
+- **Rules.** A rule puts its letter before or after its *anchor*, the letter to the left of its sign,
+  and they differ as the sign says. Only the anchor's closer forms come between them, as C does in
+  `&c < č`. Placing or skipping a letter leaves all the others in their order, differing by as much as
+  before. Nothing is both a letter and a mark.
+- **Files of rules.** Rules apply in order. Once read, they're refused just when an anchor isn't a
+  letter at that point, a letter is its own anchor, or a skip would leave no letter. Placing a letter
+  records the rule that did it, and each mark has the line of the last rule that skipped it.
+  `explain` applies each rule with the proved code, but that it goes through them all is only tested.
 - **Splitting.** A word is split, with its marks in it, into the longest defined letter at each
-  point, or one character where there's none, and no character is lost.
+  point, or one character where there's none. No character is lost.
 - **Sorting.** The same spellings come back, each as often as it was given, in the alphabet's order:
   a letter difference anywhere outranks accents, which outrank case. Marks only decide when all three
   tie, and then as described above. Undefined characters come after the alphabet, in Unicode order,
   and ties stay in the list's order.
 - **Glosses.** A headword is its line up to the first tab, or the whole line if there's none. Sorting
-  gives back the same whole lines, each as often as it was given, so a gloss stays unchanged with its
-  own headword. Each line goes where its headword would go if the headwords were sorted alone, so a
-  gloss never decides the order, even in a tie. That `compare` and the warning are given just the
-  headwords is only tested.
-- **Why.** It puts two words in that same order, and finds a tie just when there is one. Otherwise
-  the place and the level that it finds are those of the difference that decides, marks included.
+  gives back the same whole lines, so a gloss stays unchanged with its own headword. A gloss never
+  decides the order, even in a tie. Cutting the list into lines and dropping the blank ones is only
+  tested. A line break in a gloss, even a vertical tab, starts a new entry without a warning.
+- **Why.** It puts two words in the same order as `sort`, and finds a tie just when there is one.
+  Otherwise it finds where the deciding difference is, and whether it's one of letter, accent, case
+  or mark.
 - **Comparing.** Each word's old and new places are those in the two sorted lists. The words that
-  stay keep their order. A word that moves has a changed letter or mark, and has really passed the
-  word that it names, which stays. The changed ones are just those that get a rule in the report,
-  that only the old alphabet has, or that just one proposal skips. All the others sort alike in both
-  alphabets. Which of two letters counts as changed when they pass each other is only tested.
-- **Consolidating.** The consolidated rules apply to the base without a refusal, place no letter
-  twice, and order any two words as the originals' alphabet does, marks included. This stops before
-  they're written as text.
+  don't move keep their order. A word that moves has really passed the word that it names, which
+  doesn't move. It also has a *changed* character, though that may not be why it moved. Those are the
+  ones that get a rule in the report, that only the old alphabet has, or that just one proposal
+  skips. All other characters sort alike in both alphabets, so no change is missed. It isn't proved
+  that each letter listed has really changed, or is the one that the proposal moved. REVIEWS.md has
+  cases where it isn't.
+- **Consolidating.** The consolidated rules are never refused on their base, and place no letter
+  twice. They order any two words as the originals do, marks included.
 
-Checked on every run: before that text is printed, it's read back, applied to the base and compared
-with the letters and marks that the originals give. If they differed, the command would stop.
+Checked on every run: writing the consolidated rules as text isn't proved, so `consolidate` reads its
+text back before printing it. If that gave another alphabet or other marks, the command would stop.
 
-Only tested: reading and writing the notation, including that a mark is one character, the built-in
-base alphabet, reading a list's lines, passing the right files to the proved code, the warning, and the
-wording of all output, including its lists of marks and the reasons in `compare`'s table. The order,
-the warning, the letters, marks and lines that `why` names, `compare`'s table and the consolidated
-text are compared with a separate plain model, on generated rules and words that have skipped marks,
-punctuation and accents typed apart from their letters. So is what `sort` prints for lists with
-glosses. The rest is tested mostly on examples.
+Only tested:
+- reading and writing the notation, including that a mark is one character
+- the built-in base alphabet
+- passing the right files to the proved code, and just the headwords to `compare` and the warning
+- the warning, and the wording of all output, including its lists of marks, the rules that `why`
+  cites, and `compare`'s counts and reasons
+
+What `sort`, `why`, `compare` and `consolidate` answer, and the warning, are compared with a separate
+plain model on generated rules and words. Those have skipped marks, punctuation, accents typed apart
+from their letters and, for `sort`, glosses. The rest is tested mostly on examples.
+
+src/distances.stet says what a rule means, src/rule_files.stet what a file of them does, and
+src/word_order.stet what order an alphabet gives to words. The longer proofs are in src/proofs/.
