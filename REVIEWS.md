@@ -31,8 +31,8 @@ nj's do. It prints this, so the council sees neither the proposed rule nor the w
 
     1 of 3 words moves, and 2 more only shift to make room.
 
-    word  old  new  now             because  was
-    ŋa      3    1  before njuolla  ŋ < nj   nj < ŋ
+    word  old  new  now            because  was
+    ŋa      3    1  before njalla  ŋ < nj   nj < ŋ
 
 The answer is right if the first line is `&n < ŋ <<< Ŋ &n < nj <<< Nj <<< NJ`, which gives the same
 alphabet. Adding `&đ < dž <<< Dž <<< DŽ` to `&d < dž <<< Dž <<< DŽ < đ <<< Đ` goes wrong too: đ is
