@@ -70,3 +70,59 @@ README.md or NOTES.md allows each of these, but they could hurt a user.
 5. **A line of only zero-width characters is dropped as blank,** as with U+200D or U+2060, even if the
    rules place or skip them. A line of only a skipped soft hyphen is kept. README.md and NOTES.md name
    only spaces and tabs as blank. This is unlikely to matter.
+
+## 2027-01-08, second review, at 6778213
+
+No new bug. The code hasn't changed since the review above, so its two bugs are still open.
+
+### What was tried
+- What the reports say, on 10,000 random cases against a separate model: `explain`'s rows, `why`'s
+  reasons and cited lines, and `compare`'s counts, reasons and lists of marks. The rules were spread
+  over lines, with comments, quotes, escapes and six kinds of line break. All agreed.
+- `sort` against ICU 72, which implements CLDR's notation, on 8,982 random sets of rules that ICU
+  accepts, without marks. All gave the same order.
+- Every Unicode character: in a rule, as a mark, in a headword, in a gloss and, but for NUL, in a
+  word for `why`. Nothing panicked, and nothing was lost but the blank lines noted above.
+- By hand: slips in quoting, words that look like options, links and folders as files, a full or
+  closed output, and amendments that repeat a rule.
+- Large input: five million words with marks (`sort` 19 s, `compare --all` 56 s, about 2.5 GB),
+  100,000 words that share their first 300 letters, and a base of 20,000 letters.
+
+### Another input for bug 1 above
+The old rules are the first two lines here, and the new are all three:
+
+    &z < ä <<< Ä < ö <<< Ö
+    &z < å <<< Å
+    &z < ä <<< Ä < ö <<< Ö
+
+The added line moves ä and ö before å, and å's rule is the same in both. On `äijih`, `öbbe` and
+`åadtjodh`, `compare` should list the added line and its two words. It lists `&ö < å <<< Å`, and
+says that only åadtjodh moves.
+
+### For the owner to decide
+None of these breaks a rule in README.md or NOTES.md, but they could hurt a user. Each exits with 0.
+
+1. **Two bare apostrophes turn a rule into one long letter, with no warning.** `&n < n' <<< N'` is the
+   natural way to write README.md's letter `n'` with its capital. The apostrophes are read as quotes,
+   as in CLDR, so the rule defines the one letter `n <<< N`. `sort` leaves `n'a` before `nu`, and
+   `compare` says that no word moves. The only sign is that reports spell the letter as
+   `n\u0020\<\<\<\u0020N`. `&n < n'` alone is refused, with advice to write `''`. Should a letter with a
+   quoted sign between spaces get that advice too?
+2. **A forgotten capital gets no warning if it's made of base letters.** With README.md's `&v = w`,
+   the order is `wasa`, `vuovdi`, `Wasa`. With `&n < nj`, it's `Njuolla`, `nuorra`, `njuolla`. So
+   names end up under another letter than their lower-case forms. Should that get a warning, as a
+   forgotten Č does?
+3. **Consolidating first, as README.md shows, can make `compare` list the other letter.** Add
+   `&w < v <<< V` to samples/current.rules, and compare the two on `vuovdi`, `vuotna` and `watt`. It
+   lists that rule and both v words. Join the same rules by `consolidate`, and it lists
+   `&u < w <<< W`, which nobody proposed, and only watt. Should README.md say to join a proposal's
+   files unchanged for `compare`?
+4. **A second accent can take a word out of its letter.** With `&a < á &a << ạ [skip \u0301]`, the
+   order is `bạ́n`, `baz`, `bán`, with no warning: the dot below has made á an a. By the first two
+   rules, ICU keeps bạ́n next to bán. Will lists have such dots as well as skipped accents?
+5. **`consolidate current.rules change.rules > current.rules` loses the current rules.** The shell
+   empties the file first, so the program can't save them. But it accepts the empty file, and what it
+   writes looks complete while holding only the change. Should `consolidate` warn of an empty file?
+6. **Punctuation can crowd a missing letter out of the warning.** It lists the first 20 characters in
+   Unicode order. With 20 kinds of undefined ASCII punctuation in the headwords, a missing ŋ is only
+   "and 1 more". Should letters be listed first?
