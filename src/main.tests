@@ -203,6 +203,17 @@ test "a tab ends the headword even if the rules name it" with scenarios {
   })
 }
 
+test "a line break in a gloss stays there, unless it's LF or CR" with scenarios {
+  with_tool(() => {
+    list = "vuovdi\tskog\u{b}selger\r\nčáhci\tn.\tvann\u{2028}elv\tx\n"
+      + "nuorra\u{2028}beana\thund\u{85}a\u{c}b\u{2029}\rja\tog\n\t \t\n"
+    expect run_command("sort sami", input: list) == prints(
+      "beana\thund\u{85}a\u{c}b\u{2029}\nčáhci\tn.\tvann\u{2028}elv\tx\nja\tog\nnuorra\n"
+        + "vuovdi\tskog\u{b}selger\n"
+    )
+  })
+}
+
 test "sort prints a list with glosses as the model does" (steps: List<Step>, rows: List<Row>)
     with scenarios {
   expected = Model(steps)
