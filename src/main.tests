@@ -1,6 +1,6 @@
 // These tests run the real main on a simulated machine.
 import server/scenarios { CommandResult, run_command, start_command, write_file }
-import ./model { Model, Row, Spelling, Step, shown, small_base, spell }
+import ./model { LineEnd, Model, Row, Spelling, Step, shown, small_base, spell }
 
 const sami_rules = """
   # An order for Northern Sámi.
@@ -63,18 +63,6 @@ test "a lone CR counts in a mistake's line number" with scenarios {
     expect run_command("explain mac")
       == refuses(1, "mac:2: ø isn't in the alphabet yet, so it can't follow &")
   })
-}
-
-// These are all of Unicode's mandatory line breaks.
-table LineEnd         | text: Str {
-  lf                  | "\n"
-  cr_lf               | "\r\n"
-  cr                  | "\r"
-  vertical_tab        | "\u{b}"
-  form_feed           | "\u{c}"
-  next_line           | "\u{85}"
-  line_separator      | "\u{2028}"
-  paragraph_separator | "\u{2029}"
 }
 
 // Runs each command, and meets each kind of mistake, on files whose three lines end in these ways.
@@ -220,13 +208,23 @@ test "sort prints a list with glosses as the model does" (steps: List<Step>, row
   entries = rows.filter(row => not row.is_blank())
   with_tool(() => {
     write_file("rules", expected.rules)
-    write_file("list", as_lines(rows.map(row => row.line())))
+    write_file("list", model.list_text(rows))
     undefined = expected.undefined(entries.map(row => row.word())).map(shown).join(" ")
     warning = "alphabet: warning: not in the alphabet of rules, so put after all its letters:"
     expect run_command("sort --base small rules list") == CommandResult {
       stdout: as_lines(expected.sorted_rows(entries).map(row => row.line())),
       stderr: if undefined == "" { "" } else { "{warning} {undefined}\n" },
     }
+  })
+}
+
+test "a mistake in a list is reported at its own line, whatever the glosses hold" (rows: List<Row>)
+    with scenarios {
+  // The a keeps a row's CR from joining the LF of an empty row after it.
+  list = rows.map(row => "a" + model.list_text([row])).join("")
+  with_tool(() => {
+    expect run_command(each("sort sami", "compare sami sami"), input: concat([list, [0xe1]]))
+      == refuses(1, "standard input:{rows.size + 1}: this line isn't UTF-8")
   })
 }
 
@@ -413,7 +411,7 @@ test "glosses make no difference to compare's report or warnings" (
     command = "compare --all --base small old new"
     expected = run_command(command, input: as_lines(entries.map(row => row.word())))
     expect expected.exit_code == 0
-    expect run_command(command, input: as_lines(entries.map(row => row.line()))) == expected
+    expect run_command(command, input: model.list_text(entries)) == expected
   })
 }
 

@@ -171,21 +171,52 @@ pub fn short_words() -> List<Text> {
   words
 }
 
-// An entry of a word list. Its gloss has any number of columns, which may be empty.
-pub data Row { headword: Spelling?, gloss: List<Spelling?> }
+// These are all of Unicode's mandatory line breaks.
+pub table LineEnd     | text: Str {
+  lf                  | "\n"
+  cr_lf               | "\r\n"
+  cr                  | "\r"
+  vertical_tab        | "\u{b}"
+  form_feed           | "\u{c}"
+  next_line           | "\u{85}"
+  line_separator      | "\u{2028}"
+  paragraph_separator | "\u{2029}"
+}
 
-fn cell_text(cell: Spelling?) -> Text {
-  spelling = cell else return ""
+fn LineEnd.ends_a_gloss(self) -> Bool { self is :lf | :cr_lf | :cr }
+
+pub type GlossBreak = LineEnd where not it.ends_a_gloss()
+pub type GlossPiece = spelled(Spelling) | line_break(GlossBreak)
+
+// An entry of a word list. Its gloss has any number of columns, which may be empty.
+pub data Row { headword: Spelling?, gloss: List<List<GlossPiece>>, end: LineEnd }
+
+pub fn Row.word(self) -> Text {
+  spelling = @headword else return ""
   spell([spelling])[0]
 }
 
-pub fn Row.word(self) -> Text { cell_text(@headword) }
-
-pub fn Row.line(self) -> Text {
-  @word() + @gloss.map(cell => "\t" + cell_text(cell)).join("")
+fn column_text(column: [GlossPiece]) -> Text {
+  column.map(piece => match piece {
+    :spelled(spelling) => spell([spelling])[0]
+    :line_break(end) => copy end.text
+  }).join("")
 }
 
-pub fn Row.is_blank(self) -> Bool { @line().replace(" ", "").replace("\t", "") == "" }
+pub fn Row.line(self) -> Text {
+  @word() + @gloss.map(column => "\t" + column_text(column)).join("")
+}
+
+pub fn Row.is_blank(self) -> Bool {
+  @line().char_list().all(c => c is ' ' | '\t' or LineEnd.all.any(end => end.text == "{c}"))
+}
+
+// Writes each row with its own line end, or with LF if that one wouldn't end its gloss.
+pub fn list_text(rows: [Row]) -> Text {
+  rows.map(row => {
+    row.line() + if row.gloss.is_empty() or row.end.ends_a_gloss() { row.end.text } else { "\n" }
+  }).join("")
+}
 
 pub fn Model.split(self, word: Str) -> List<Text> {
   text = composed(word)
