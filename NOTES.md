@@ -1,11 +1,7 @@
 # Notes
 
 ## Open questions
-- **Is a line of only tabs, or tabs and spaces, an entry?** It could be read as a headword and a
-  gloss that are both blank. It's how a spreadsheet writes an empty row, so it's still dropped.
-- **May a gloss hold a line break?** Some spreadsheets write one inside a cell as a vertical tab or
-  U+2028, or put the cell in quotes. Every line break still ends the entry, so what follows it is
-  sorted as an entry of its own.
+None.
 
 ## Rules that must always hold
 1. A letter difference anywhere in a word outranks accent differences, which outrank case.
@@ -35,11 +31,13 @@
 - Words are matched in Unicode's composed form. There á with a dot below is ạ and an acute, so a rule
   for á doesn't reach it. Nor does skipping the acute take it off á.
 - An invisible character in a rule is refused unless it's written as an escape.
-- In every file, a line ends at LF, CR LF, a lone CR or any other of Unicode's line breaks.
+- In rules, and before a list line's first tab, a line ends at LF, CR LF, a lone CR or any other of
+  Unicode's line breaks. A break that stays in a gloss doesn't count in a message's line number.
 - Only blank lines, line endings and a byte-order mark are dropped from a word list. Repeats and
   spaces around a word are kept, and the output's lines end in LF.
-- A line of only spaces or tabs is blank, even when the space is skipped. A line with a gloss is
-  kept even if its headword is empty or only spaces, and an empty headword sorts first.
+- A line of only spaces, tabs or a gloss's line breaks is blank, even when the space is skipped. A
+  line with any other gloss is kept even if its headword is empty or only spaces, and an empty
+  headword sorts first.
 - A tab ends a headword even if the rules place or skip the tab. `why` takes words and not a list,
   so there a tab is a character like any other.
 - The warning lists the first 20 undefined characters, and counts the rest. It doesn't change the

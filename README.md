@@ -49,7 +49,9 @@ That prints:
     vuovdi	selger
 
 - A line without a tab is all headword. Spaces before the tab belong to the headword. A gloss may be
-  empty, or hold more tabs, but no line break.
+  empty, or hold more tabs.
+- A gloss can't hold LF or CR, since those always end the entry. A vertical tab, form feed, U+0085,
+  U+2028 or U+2029 stays in a gloss, though it ends the line before any tab, and in rules.
 - `sort` orders the entries by their headwords, and prints each line whole. Entries whose headwords
   tie stay in the list's order.
 - The warning about characters that aren't in the alphabet looks only at headwords.
@@ -127,7 +129,7 @@ Proved:
 - **Glosses.** A headword is its line up to the first tab, or the whole line if there's none. Sorting
   gives back the same whole lines, so a gloss stays unchanged with its own headword. A gloss never
   decides the order, even in a tie. Cutting the list into lines and dropping the blank ones is only
-  tested. A line break in a gloss, even a vertical tab, starts a new entry without a warning.
+  tested.
 - **Why.** It puts two words in the same order as `sort`, and finds a tie just when there is one.
   Otherwise it finds where the deciding difference is, and whether it's one of letter, accent, case
   or mark.

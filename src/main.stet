@@ -3,7 +3,6 @@ import cli
 import io
 import scan
 import system
-import unicode
 import ./alphabet { Alphabet, RuleError }
 import ./collator { Collator }
 import ./consolidation
@@ -49,8 +48,9 @@ fn as_typed(word: TypedWord) -> Text {
 // Something is wrong in a file. The message says where.
 data Mistake { message: Text }
 
-// Returns the file's text, with LF for every line break.
-fn read_text(file: cli.File?) -> Text {
+// Returns the file's text, with LF at the end of each line. Rules and lists differ in what ends
+// one.
+fn read_text(file: cli.File?, with_lf_endings: fn(Str) -> Text) -> Text {
   bytes = io.reader_or_stdin(file?.path()).read_all()
   if bytes.utf8() is some(text) { return with_lf_endings(text.trim_prefix("\u{feff}")) }
   name = file?.text() else "standard input"
@@ -59,9 +59,9 @@ fn read_text(file: cli.File?) -> Text {
   fail Mistake { message: "{name}:{line}: this line isn't UTF-8" }
 }
 
-fn with_lf_endings(text: Str) -> Text {
-  unicode.split_where(text.replace("\r\n", "\n"), notation.is_line_break).join("\n")
-}
+fn read_rules(file: cli.File) -> Text { read_text(file, notation.with_lf_endings) }
+
+fn read_list(file: cli.File?) -> Text { read_text(file, word_list.with_lf_endings) }
 
 // Passes on a mistake in a file's rules, with the file's name.
 fn in_file<T>(file: cli.File, work: fn() -> T fails scan.ParseError | RuleError) -> T {
@@ -77,12 +77,12 @@ fn in_file<T>(file: cli.File, work: fn() -> T fails scan.ParseError | RuleError)
 
 fn read_base(file: cli.File?) -> Alphabet {
   named = file else return Alphabet.latin()
-  text = read_text(named)
+  text = read_rules(named)
   in_file(named, () => Alphabet.parse(text))
 }
 
 fn apply_file(base: Alphabet, file: cli.File) -> Alphabet {
-  text = read_text(file)
+  text = read_rules(file)
   in_file(file, () => base.with_rules(notation.parse_rules(text)))
 }
 
@@ -103,7 +103,7 @@ fn warn_of_undefined(rules: cli.File, collator: Collator, spellings: [Str]) {
 
 fn sort_list(base: Alphabet, rules: cli.File, list: cli.File?) -> Text {
   collator = Collator(apply_file(base, rules))
-  text = read_text(list)
+  text = read_list(list)
   lines = word_list.entry_lines(text)
   warn_of_undefined(rules, collator, word_list.headwords(lines))
   var output = ""
@@ -112,7 +112,7 @@ fn sort_list(base: Alphabet, rules: cli.File, list: cli.File?) -> Text {
 }
 
 fn explain_file(base: Alphabet, file: cli.File) -> Text {
-  text = read_text(file)
+  text = read_rules(file)
   in_file(file, () => rule_report.explain_rules(base, notation.parse_rules(text)))
 }
 
@@ -131,7 +131,7 @@ fn compare_files(
 ) -> Text {
   old_alphabet = apply_file(base, old_rules)
   new_alphabet = apply_file(base, new_rules)
-  text = read_text(list)
+  text = read_list(list)
   lines = word_list.entry_lines(text)
   spellings = word_list.headwords(lines)
   warn_of_undefined(old_rules, Collator(old_alphabet), spellings)

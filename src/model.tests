@@ -197,10 +197,12 @@ pub fn Row.word(self) -> Text {
 }
 
 fn column_text(column: [GlossPiece]) -> Text {
-  column.map(piece => match piece {
-    :spelled(spelling) => spell([spelling])[0]
-    :line_break(end) => copy end.text
-  }).join("")
+  column
+    .map(piece => match piece {
+      :spelled(spelling) => spell([spelling])[0]
+      :line_break(end) => copy end.text
+    })
+    .join("")
 }
 
 pub fn Row.line(self) -> Text {
@@ -213,9 +215,11 @@ pub fn Row.is_blank(self) -> Bool {
 
 // Writes each row with its own line end, or with LF if that one wouldn't end its gloss.
 pub fn list_text(rows: [Row]) -> Text {
-  rows.map(row => {
-    row.line() + if row.gloss.is_empty() or row.end.ends_a_gloss() { row.end.text } else { "\n" }
-  }).join("")
+  rows
+    .map(row => {
+      row.line() + if row.gloss.is_empty() or row.end.ends_a_gloss() { row.end.text } else { "\n" }
+    })
+    .join("")
 }
 
 pub fn Model.split(self, word: Str) -> List<Text> {

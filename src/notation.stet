@@ -133,6 +133,11 @@ fn skip_blanks(edit input: Scanner) -> Bool {
 // An editor may show any of these as a new line, so a comment that ran past one would hide rules.
 pub fn is_line_break(c: Char) -> Bool { c is '\n'..='\r' | '\u{85}' | '\u{2028}' | '\u{2029}' }
 
+// In rules, every line break ends a line.
+pub fn with_lf_endings(text: Str) -> Text {
+  unicode.split_where(text.replace("\r\n", "\n"), is_line_break).join("\n")
+}
+
 fn read_before(edit input: Scanner) -> Level? {
   if not skip_blanks(edit input) or input.peek() != '[' { return none }
   if input.eat("[before 1]") { return :letter }

@@ -2,7 +2,21 @@
 part proofs/word_list
 
 import ./collator { Collator, Word }
+import ./notation
 import ./word_order { sorts_before }
+
+// Any line break ends a headword's line, but only LF or CR ends a gloss. A spreadsheet may write
+// one of the others for a break inside a cell.
+pub fn with_lf_endings(text: Str) -> Text {
+  var lines = "", is_in_gloss = false
+  for c in text.replace("\r\n", "\n").chars {
+    ends_line = if is_in_gloss { c is '\n' | '\r' } else { notation.is_line_break(c) }
+    lines.push_char(if ends_line { '\n' } else { c })
+    is_in_gloss = not ends_line and (is_in_gloss or c == '\t')
+  }
+
+  lines
+}
 
 pub fn entry_lines(text: Str) -> List<Str> { text.lines().filter(line => not line.is_blank()) }
 
