@@ -202,6 +202,21 @@ test "a line break in a gloss stays there, unless it's LF or CR" with scenarios 
   })
 }
 
+fn cut_warning(place: Str) -> Text {
+  "alphabet: warning: {place}: this gloss may have been cut, since a quoted column isn't closed\n"
+}
+
+test "a quoted cell that a newline has cut gets a warning" with scenarios {
+  with_tool(() => {
+    write_file("words.txt", "ja\t\"og\"\nvuovdi\tn.\t\"skog\nselger\"\nbeana\thund\n")
+    expect run_command("sort sami words.txt") == CommandResult {
+      stdout: "beana\thund\nja\t\"og\"\nselger\"\nvuovdi\tn.\t\"skog\n",
+      stderr: cut_warning("words.txt:2")
+        + "alphabet: warning: not in the alphabet of sami, so put after all its letters: \\\"\n",
+    }
+  })
+}
+
 test "sort prints a list with glosses as the model does" (steps: List<Step>, rows: List<Row>)
     with scenarios {
   expected = Model(steps)
