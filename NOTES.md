@@ -40,8 +40,8 @@ None.
   headword sorts first.
 - A tab ends a headword even if the rules place or skip the tab. `why` takes words and not a list,
   so there a tab is a character like any other.
-- The warning lists the first 20 undefined characters, and counts the rest. It doesn't change the
-  exit code.
+- The warning about undefined characters lists the first 20, and counts the rest. It doesn't change
+  the exit code, and comes after any warning about a cut gloss.
 - Consolidated rules depend only on the base and the resulting alphabet. They place no letter twice,
   and leave out comments. They aren't always the shortest possible, and may move other letters than
   their authors did: `&b < a <<< A` is written as `&9 < b <<< B`.

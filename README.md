@@ -52,6 +52,9 @@ That prints:
   empty, or hold more tabs.
 - A gloss can't hold LF or CR, since those always end the entry. A vertical tab, form feed, U+0085,
   U+2028 or U+2029 stays in a gloss, though it ends the line before any tab, and in rules.
+- Quotes are ordinary characters, so a quoted cell with a newline in it is cut in two. If a column of
+  a gloss begins with `"` and holds an odd number of them, `sort` and `compare` warn that it may have
+  been cut. They name only the first such line, and their output and exit code don't change.
 - `sort` orders the entries by their headwords, and prints each line whole. Entries whose headwords
   tie stay in the list's order.
 - The warning about characters that aren't in the alphabet looks only at headwords.

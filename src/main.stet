@@ -48,20 +48,30 @@ fn as_typed(word: TypedWord) -> Text {
 // Something is wrong in a file. The message says where.
 data Mistake { message: Text }
 
+fn name_of(file: cli.File?) -> Text { file?.text() else "standard input" }
+
 // Returns the file's text, with LF at the end of each line. Rules and lists differ in what ends
 // one.
 fn read_text(file: cli.File?, with_lf_endings: fn(Str) -> Text) -> Text {
   bytes = io.reader_or_stdin(file?.path()).read_all()
   if bytes.utf8() is some(text) { return with_lf_endings(text.trim_prefix("\u{feff}")) }
-  name = file?.text() else "standard input"
   bad_byte = bytes.find_invalid_utf8() else panic("some byte isn't UTF-8")
   line = with_lf_endings(bytes[..bad_byte].utf8_lossy()).count("\n") + 1
-  fail Mistake { message: "{name}:{line}: this line isn't UTF-8" }
+  fail Mistake { message: "{name_of(file)}:{line}: this line isn't UTF-8" }
 }
 
 fn read_rules(file: cli.File) -> Text { read_text(file, notation.with_lf_endings) }
 
-fn read_list(file: cli.File?) -> Text { read_text(file, word_list.with_lf_endings) }
+// Warns if a gloss looks cut.
+fn read_list(file: cli.File?) -> Text {
+  text = read_text(file, word_list.with_lf_endings)
+  if word_list.first_cut_line(text) is some(line) {
+    problem = "this gloss may have been cut, since a quoted column isn't closed"
+    io.print_error("alphabet: warning: {name_of(file)}:{line}: {problem}")
+  }
+
+  text
+}
 
 // Passes on a mistake in a file's rules, with the file's name.
 fn in_file<T>(file: cli.File, work: fn() -> T fails scan.ParseError | RuleError) -> T {

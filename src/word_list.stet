@@ -20,6 +20,15 @@ pub fn with_lf_endings(text: Str) -> Text {
 
 pub fn entry_lines(text: Str) -> List<Str> { text.lines().filter(line => not line.is_blank()) }
 
+// Returns the number of the first line whose gloss may have been cut, counting blank lines too.
+pub fn first_cut_line(text: Str) -> Int? { text.lines().find_where(may_be_cut).map(at => at + 1) }
+
+// A spreadsheet puts a cell that holds a newline in quotes, and doubles any quotes inside it.
+fn may_be_cut(line: Str) -> Bool {
+  gloss = line.cut('\t').1 else return false
+  gloss.split('\t').any(column => column.starts_with(`"`) and column.count(`"`) % 2 == 1)
+}
+
 fn headword(line: Str) -> Str {
   claim line.starts_with(result) and not result.has('\t')
   claim result == line or line.get(result.size) == '\t'
