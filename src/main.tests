@@ -392,6 +392,44 @@ test "compare shows what a new mark moves" with scenarios {
   })
 }
 
+test "compare lists the letter that an added rule moves" with scenarios {
+  with_tool(() => {
+    old_rules = "&n < nj <<< Nj <<< NJ < ŋ <<< Ŋ\n"
+    write_file("old", old_rules)
+    write_file("new", old_rules + "&ŋ < nj <<< Nj <<< NJ\n")
+    expect run_command("compare old new", input: "njalla\nnjuolla\nŋa\n") == prints("""
+      Letters that the new rules place differently:
+        &ŋ < nj <<< Nj <<< NJ
+
+      2 of 3 words move, and 1 more only shifts to make room.
+
+      word     old  new  now       because  was
+      njalla     1    2  after ŋa  ŋ < nj   nj < ŋ
+      njuolla    2    3  after ŋa  ŋ < nj   nj < ŋ
+
+      """)
+  })
+}
+
+test "so it does when the added rule repeats an earlier one" with scenarios {
+  with_tool(() => {
+    old_rules = "&z < ä <<< Ä < ö <<< Ö\n&z < å <<< Å\n"
+    write_file("old", old_rules)
+    write_file("new", "# Amended.\n{old_rules}&z < ä <<< Ä < ö <<< Ö\n")
+    expect run_command("compare old new", input: "äijih\nöbbe\nåadtjodh\n") == prints("""
+      Letters that the new rules place differently:
+        &z < ä <<< Ä < ö <<< Ö
+
+      2 of 3 words move, and 1 more only shifts to make room.
+
+      word   old  new  now              because  was
+      äijih    2    1  before åadtjodh  ä < å    å < ä
+      öbbe     3    2  before åadtjodh  ö < å    å < ö
+
+      """)
+  })
+}
+
 test "compare says when nothing moves" with scenarios {
   with_tool(() => {
     write_file("same", "&a < á <<< Á &C < č <<< Č")
