@@ -124,6 +124,29 @@ test "a letter that neither proposal places only counts as changed if just one s
   expect changed.difference(placed) == Set.of(skipped_by_one(earlier, later)).difference(placed)
 }
 
+// The amended file has other comments and layout, so no rule is on the same line in both.
+fn expect_only_added_letters(old_steps: [Step], added_steps: [Step]) {
+  (earlier, later) = (Model(old_steps), Model(old_steps + added_steps))
+  amended = "# Amended.\n" + notation.write_rules(notation.parse_rules(later.rules))
+  proposed = placed_letters(later.rules.trim_prefix(earlier.rules))
+  base = Alphabet.parse(small_base)
+  for letter in placed_letters(changes(applied(base, earlier.rules), applied(base, amended))) {
+    expect proposed.any(other => other == letter or later.are_tied(letter, other))
+  }
+}
+
+test "an amendment's list has only letters that it places, or their equals" (
+  old_steps: List<Step>,
+  added_steps: FewSteps,
+) {
+  expect_only_added_letters(old_steps, added_steps)
+}
+
+test "so it has when the amendment repeats some of the old rules" (steps: List<(Step, Bool)>) {
+  repeated = steps.filter(((_, is_repeated)) => is_repeated)
+  expect_only_added_letters(steps.map(pair => pair.0), repeated.map(pair => pair.0))
+}
+
 test "no letter counts as changed when other rules give the same alphabet" (steps: List<Step>) {
   base = Alphabet.parse(small_base)
   original = applied(base, Model(steps).rules)

@@ -108,6 +108,11 @@ fn Model.skip(edit self, mark: Mark) {
   @marks[mark.text] = @rules.lines().size
 }
 
+// Both are letters, and only = comes between them.
+pub fn Model.are_tied(self, one: Str, other: Str) -> Bool {
+  @numbers.get(one) is some(x) and @numbers.get(other) is some(y) and x[..3] == y[..3]
+}
+
 pub fn shown(text: Str) -> Text {
   if text == "'" { return `\'` }
   Letter.all.first_where(letter => letter.text == text)?.shown else text
