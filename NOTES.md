@@ -20,6 +20,8 @@ None.
     two entries. Those whose headwords tie stay in the list's order.
 11. Each gloss is printed with its own headword, exactly as it was written.
 12. A line without a tab is all headword, so glosses change no answer for a list without tabs.
+13. When the new rules are the old ones with more at the end, a comparison lists as placed
+    differently only letters that the added rules place, or letters tied to those by =.
 
 ## Other rules
 - Within a level, the leftmost difference decides, and a word precedes a longer one that it starts.
@@ -49,9 +51,10 @@ None.
   Unicode order, but `explain`'s rows are in the file's order.
 - `why` shows marks in its columns only when they decide. It ends with a line for each mark that it
   skipped, even after a tie. A mark inside a defined letter, such as `n'`, isn't skipped there.
-- When two letters pass each other, `compare` prefers to list as changed the one whose rules differ.
-  It doesn't list a letter that neither proposal places, unless a custom base joins that letter by =
-  to one that's changed, or only the old rules skip it.
+- When two letters pass each other, and the new rules aren't the old ones with more at the end,
+  `compare` guesses. It prefers to list as changed the one whose rules differ. It doesn't list a
+  letter that neither proposal places, unless a custom base joins that letter by = to one that's
+  changed, or only the old rules skip it.
 - `compare` counts a character as changed if just one proposal skips it. A newly skipped one isn't
   listed as a letter that only the old rules have. One that's a letter again is listed as no longer
   skipped, and gets a rule that shows its place.

@@ -8,7 +8,8 @@ Build it with `stet release -o out/alphabet`. The examples use the files in samp
     out/alphabet sort samples/current.rules samples/words.txt
     out/alphabet explain samples/change.rules
     out/alphabet why samples/current.rules čáhci cuoppu
-    out/alphabet consolidate samples/current.rules samples/change.rules > out/proposed.rules
+    out/alphabet consolidate samples/current.rules samples/change.rules
+    cat samples/current.rules samples/change.rules > out/proposed.rules
     out/alphabet compare samples/current.rules out/proposed.rules samples/words.txt
 
 The last of those prints:
@@ -26,6 +27,12 @@ The last of those prints:
 When two words pass each other, one with a changed letter is said to *move*. The words that don't
 move keep their order, and `--all` also lists those of them that *shift* to make room. To ask `why`
 about a word that starts with a hyphen, put `--` before the words.
+
+When two letters pass each other, either could be the one that moved. If the new rules are the old
+ones with more at the end, `compare` lists only letters that the added rules place, or that are tied
+to those by `=`. Comments and layout don't matter. For other proposals its choice is a guess. So to
+compare an amendment, join the files unchanged, as `cat` does above, and make sure that the first
+ends with a line break. Don't consolidate them first, since that forgets who moved what.
 
 Files are UTF-8. A word list has an entry on each line, and is read from standard input if you name
 none. The exit code is 1 for a mistake in a file, which is reported with its line, 2 for a wrong
@@ -141,8 +148,8 @@ Proved:
   doesn't move. It also has a *changed* character, though that may not be why it moved. Those are the
   ones that get a rule in the report, that only the old alphabet has, or that just one proposal
   skips. All other characters sort alike in both alphabets, so no change is missed. It isn't proved
-  that each letter listed has really changed, or is the one that the proposal moved. REVIEWS.md has
-  cases where it isn't.
+  that each letter listed has really changed, and REVIEWS.md has a tie where it hasn't. That an
+  amendment's list has only its own letters, or those tied to them, is only tested.
 - **Consolidating.** The consolidated rules are never refused on their base, and place no letter
   twice. They order any two words as the originals do, marks included.
 

@@ -10,7 +10,11 @@ pub data Entry { letter: Text, level: Level, placed_by: Rule? = none } where not
 // The characters that are skipped, each with the line of the last rule that skipped it.
 pub type Marks = Map<Text, Int>
 
-pub type Alphabet { pub readonly entries: List<Entry>, pub readonly marks: Marks = Map() }
+pub type Alphabet {
+  pub readonly entries: List<Entry>,
+  pub readonly marks: Marks = Map(),
+  pub readonly history: List<Statement> = [],  // what has been applied to the base, in order
+}
   // It has at least one letter, and none twice.
   claim @entries.size > 0 and @entries[0].level == :letter
   claim has_no_repeats(@entries)
@@ -137,6 +141,7 @@ pub fn Alphabet.apply(edit self, rule: Rule) {
   anchor_at = @find(rule.anchor) else panic("only another letter was removed")
   insert_entry(edit @entries, anchor_at, rule)
   @marks.swap_remove(rule.letter)
+  @history.push(:place(rule))
 }
 
 pub fn Alphabet.skip(edit self, skip: Skip) {
@@ -157,6 +162,7 @@ pub fn Alphabet.skip(edit self, skip: Skip) {
   }
 
   @marks[skip.mark] = skip.line
+  @history.push(:skip(skip))
 }
 
 spec fn keeps_other_marks(was: Marks, now: Marks, letter: Str) -> Bool {

@@ -7,7 +7,7 @@ import ./distances {
   can_apply, distance, distance_by_rules, gap, has_letter, has_ruled_distances, is_defined,
   position, strength,
 }
-import ./history { placed_alike }
+import ./history { likely_unchanged }
 import ./increasing { longest_increasing }
 import ./notation { Level, Rule, Skip, Statement }
 import ./rule_files { accounts_for, can_follow_statements, follows_statements }
@@ -82,7 +82,7 @@ pub fn changes(source: Alphabet, target: Alphabet) -> Text {
 }
 
 fn changing_rules(source: Alphabet, target: Alphabet) -> List<Rule> {
-  placing_rules(source, target, placed_alike(source, target))
+  placing_rules(source, target, likely_unchanged(source, target))
 }
 
 // Returns a rule for each of those letters, in the target's order.

@@ -33,6 +33,16 @@ test "one rule that's moved past several others changes only its own letter" {
   expect changes_between(last, first) == "&ø < å"
 }
 
+test "an amendment may go on with the old rules' last chain or list" {
+  expect changes_between("&n < nj < ŋ", "&n < nj < ŋ < nj") == "&ŋ < nj"
+  expect changes_between("&n < nj < ŋ [skip ʹ]", "&n < nj < ŋ [skip ʹ ʼ] &ŋ < nj")
+    == "&ŋ < nj\nNewly skipped: ʼ"
+}
+
+test "a letter that an amendment leaves alone is listed if it comes to follow a new equal" {
+  expect changes_between("&y < ä = æ", "&y < ä = æ &ä = ø &z < ä") == "&y < ø = æ\n  &z < ä"
+}
+
 test "an accent that goes before its letter is listed, and the letter isn't" {
   expect changes_between("&s < š <<< Š", "&[before 2]s << š <<< Š") == "&[before 2]s << š <<< Š"
 }
