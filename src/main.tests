@@ -563,6 +563,24 @@ test "so is a mistake with marks" with scenarios {
   })
 }
 
+test "two apostrophes that would swallow a rule are refused" with scenarios {
+  with_tool(() => {
+    advice = "these quotes hold <, =, & or # with other text: for an apostrophe, write ''"
+    write_file("rules", "&c < č <<< Č\n&n < n' <<< N'\n")
+    expect run_command("sort rules", input: "n'a\nnu\n") == refuses(1, "rules:2:7: {advice}")
+    write_file("base", "a < n' <<< N'")
+    expect run_command("--base base explain now") == refuses(1, "base:1:6: {advice}")
+  })
+}
+
+test "doubled apostrophes, a quoted sign alone and escaped signs are letters" with scenarios {
+  with_tool(() => {
+    write_file("rules", "&n < n'' <<< N''\n&z < '<' < \\=\\& < 'a b'\n")
+    expect run_command("sort rules", input: "a b\n=&\n<\nN'a\noa\nn'a\nnu\nzz\n")
+      == prints("nu\nn'a\nN'a\noa\nzz\n<\n=&\na b\n")
+  })
+}
+
 test "a missing file or operand exits with 2" with scenarios {
   with_tool(() => {
     expect run_command("sort now x") == refuses(2, "x: no such file or folder")
