@@ -48,6 +48,50 @@ test "punctuation is quoted or escaped" {
   expect rules.map(rule => rule.letter) == ["-", "'", "a'<#", "&", "č", " x", "😀"]
 }
 
+// What may come between two letters. A base alphabet has no &.
+table Joint | text: Str | has_reset: Bool = false {
+  tight     | "<"
+  spaced    | " <<< "
+  equals    | " = "
+  new_line  | "\n<< "
+  comment   | " # it's n\n< "
+  reset     | " &a<"    | true
+}
+
+// A joint and the letter after it, which is n or n'.
+data Link { joint: Joint, has_apostrophe: Bool }
+
+fn Link.letter(self, apostrophe: Str) -> Text {
+  "n" + if @has_apostrophe { apostrophe } else { "" }
+}
+
+fn chain_of(links: [Link], apostrophe: Str) -> Text {
+  "a < b" + links.map(link => link.joint.text + link.letter(apostrophe)).join("")
+}
+
+fn letters_read(chain: Str, is_base: Bool) -> List<Text> {
+  rules = if is_base { parse_chain(chain).1 } else { parse_chains("&" + chain) }
+  rules[1..].map(rule => rule.letter)
+}
+
+test "an apostrophe is either read as its writer meant, or refused with advice" (
+  drawn: List<Link>,
+  is_base: Bool,
+) {
+  links = drawn.filter(link => not (is_base and link.joint.has_reset))
+  expect letters_read(chain_of(links, each("''", `\'`)), is_base)
+    == links.map(link => link.letter("'"))
+
+  first = links.find_where(link => link.has_apostrophe) else return
+  misread = letters_read(chain_of(links, "'"), is_base) catch e {
+    expect e.line == chain_of(links[..=first], "'").lines().size
+    expect "{e.message}".ends_with("for an apostrophe, write ''")
+    return
+  }
+
+  panic("bare apostrophes were read as the letters {misread}")
+}
+
 test "a letter is the same however its accent is encoded" {
   expect parse_rules("&c < c\u{30c}") == parse_rules("&c < \u{10d}")
 }
