@@ -32,6 +32,7 @@ None.
   own line. An empty or unclosed list is reported where it opens.
 - Words are matched in Unicode's composed form. There á with a dot below is ạ and an acute, so a rule
   for á doesn't reach it. Nor does skipping the acute take it off á.
+- Quoted text of two signs, such as `'<<'`, is refused like a sign with any other character.
 - An invisible character in a rule is refused unless it's written as an escape.
 - In rules, and before a list line's first tab, a line ends at LF, CR LF, a lone CR or any other of
   Unicode's line breaks. A break that stays in a gloss doesn't count in a message's line number.

@@ -91,6 +91,9 @@ and may run over several lines.
 - The longest defined sequence is matched first. It doesn't matter whether č is stored as one
   character or as c and a caron, and `sort` prints a word as it was stored.
 - A rule places just the form that it names, so name the capitals too.
+- Write the letter n' as `n''`, since a lone apostrophe opens a quote. Quoted text that holds `<`, `=`,
+  `&` or `#` with any other character is refused, in a base alphabet too, so `&n < n' <<< N'` is a
+  mistake. `'<'` alone and escapes such as `\<` are allowed.
 - What follows `&` has to be one letter of the alphabet so far. CLDR's expansions, such as
   `&ae << æ`, and its other options are refused.
 - The base alphabet is space, `-`, `'`, `.`, 0 to 9, and a to z with capitals. `--base FILE` names

@@ -31,6 +31,10 @@ test "a letter can come first, and punctuation is escaped" {
   expect consolidate(base, applied(base, "&a < x = a")) == "&[before 1]a < x = a\n"
 }
 
+test "a letter that holds signs is written with escapes, since quotes would be refused" {
+  expect from_latin(`&n < 'n \<\= N' < '&'x'#'`) == `&n < n\u0020\<\=\u0020N < \&x\#` + "\n"
+}
+
 test "a form that goes before its letter leaves that letter alone" {
   rules = each("&[before 2]s << š <<< Š\n", "&[before 3]a <<< A\n", "&r < ř\n&[before 2]s << š\n")
   expect from_latin(rules) == rules

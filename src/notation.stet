@@ -158,7 +158,7 @@ fn read_rule(edit input: Scanner, anchor: Str, lines: scan.LineIndex) -> Rule {
 fn read_letter(edit input: Scanner, is_in_list: Bool = false) -> Text {
   _ = skip_blanks(edit input)
   var letter = ""
-  while input.peek() is some(c) and not c.is_space() and c is not '&' | '<' | '=' | '#' {
+  while input.peek() is some(c) and not c.is_space() and not is_syntax(c) {
     if is_at_skip_list(input) or (is_in_list and c == ']') { break }
     if input.eat("''") {
       letter.push('\'')
@@ -175,16 +175,26 @@ fn read_letter(edit input: Scanner, is_in_list: Bool = false) -> Text {
   unicode.nfc(letter)
 }
 
+// Outside quotes, these end a letter.
+fn is_syntax(c: Char) -> Bool { c is '&' | '<' | '=' | '#' }
+
 fn read_quoted(edit input: Scanner) -> Text {
   start = input.offset()
   _ = input.eat("'")
-  var quoted = ""
+  var quoted = "", holds_syntax = false
   while input.peek() is some(c) and c is not '\n' | '\r' {
     if input.eat("''") {
       quoted.push('\'')
     } else if input.eat("'") {
+      // In `&n < n' <<< N'` they're meant as apostrophes, and as quotes they'd swallow a rule.
+      if holds_syntax and quoted.char_count() > 1 {
+        problem = "these quotes hold <, =, & or # with other text"
+        fail input.error_at(start, "{problem}: for an apostrophe, write ''")
+      }
+
       return quoted
     } else {
+      if is_syntax(c) { holds_syntax = true }
       quoted.push_char(read_char(edit input))
     }
   }

@@ -44,8 +44,18 @@ test "a comment ends at any kind of line break" {
 }
 
 test "punctuation is quoted or escaped" {
-  rules = parse_chains(`&' ' < '-' < '' < 'a''<#' < \& < \u010d < '\u0020x' < \U0001F600`)
+  rules = parse_chains(`&' ' < '-' < '' < 'a''\<\#' < \& < \u010d < '\u0020x' < \U0001F600`)
   expect rules.map(rule => rule.letter) == ["-", "'", "a'<#", "&", "č", " x", "😀"]
+}
+
+test "<, =, & or # is quoted alone, or else escaped" {
+  sign = each("<", "=", "&", "#")
+  expect parse_chains("&a < '{sign}' < x'{sign}'y < 'x\\{sign}y'").map(rule => rule.letter)
+    == ["{sign}", "x{sign}y", "x{sign}y"]
+
+  other = each("x", " ", "<", `\<`, "-''")
+  expect problem("&a < '" + each(sign + other, other + sign) + "'")
+    == "1:6: these quotes hold <, =, & or # with other text: for an apostrophe, write ''"
 }
 
 // What may come between two letters. A base alphabet has no &.
