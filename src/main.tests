@@ -330,6 +330,29 @@ test "why explains a pair, whichever is given first" with scenarios {
   })
 }
 
+test "why explains the headwords of entries that are pasted from a list" with scenarios {
+  with_tool(() => {
+    expect run_command("why sami 'jahki\tår' 'ja\tog'") == prints("""
+      ja comes before jahki.
+
+        ja:     j  a
+        jahki:  j  a  h  k  i
+                      ^
+
+      Letter 3 decides: (end) < h, since a word comes before a longer one that starts with its letters.
+        h is from the base alphabet
+
+      """)
+    expect run_command("why sami 'vuovdi\tskog' 'vuovdi\tselger'") == prints("""
+      vuovdi and vuovdi tie, so they stay in the order that the list has them.
+
+        vuovdi:  v  u  o  v  d  i
+        vuovdi:  v  u  o  v  d  i
+
+      """)
+  })
+}
+
 test "why warns of an undefined character, even if it doesn't decide" with scenarios {
   with_tool(() => {
     expect run_command("why now b\u{30c}a c").stderr
