@@ -1,4 +1,5 @@
 // These tests run the real main on a simulated machine.
+import shlex
 import server/scenarios { CommandResult, run_command, start_command, write_file }
 import ./model { LineEnd, Model, Row, Spelling, Step, shown, small_base, spell }
 
@@ -350,6 +351,21 @@ test "why explains the headwords of entries that are pasted from a list" with sc
         vuovdi:  v  u  o  v  d  i
 
       """)
+  })
+}
+
+fn run_why(word: Str, other: Str) -> CommandResult {
+  run_command("why --base small rules -- " + shlex.join([word, other]))
+}
+
+test "glosses make no difference to why's answer or warning" (steps: List<Step>, a: Row, b: Row)
+    with scenarios {
+  expected = Model(steps)
+  with_tool(() => {
+    write_file("rules", expected.rules)
+    outcome = run_why(a.line(), b.line())
+    expect outcome == run_why(a.word(), b.word())
+    expect outcome.stdout.starts_with(expected.sorted_rows([a, b])[0].word() + " ")
   })
 }
 
