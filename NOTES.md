@@ -17,7 +17,7 @@ None.
    letter, an accent or case. They stay in the printed spelling.
 9. Nothing is skipped unless a rule says so, and nothing is both a letter and a mark.
 10. A gloss, which is what follows the first tab on a word list's line, never decides the order of
-    two entries. Those whose headwords tie stay in the list's order.
+    two entries, in `why` either. Those whose headwords tie stay in the list's order.
 11. Each gloss is printed with its own headword, exactly as it was written.
 12. A line without a tab is all headword, so glosses change no answer for a list without tabs.
 13. When the new rules are the old ones with more at the end, a comparison lists as placed
@@ -41,8 +41,7 @@ None.
 - A line of only spaces, tabs or a gloss's line breaks is blank, even when the space is skipped. A
   line with any other gloss is kept even if its headword is empty or only spaces, and an empty
   headword sorts first.
-- A tab ends a headword even if the rules place or skip the tab. `why` takes words and not a list,
-  so there a tab is a character like any other.
+- A tab ends a headword even if the rules place or skip the tab.
 - The warning about undefined characters lists the first 20, and counts the rest. It doesn't change
   the exit code, and comes after any warning about a cut gloss.
 - Consolidated rules depend only on the base and the resulting alphabet. They place no letter twice,

@@ -67,6 +67,7 @@ That prints:
 - The warning about characters that aren't in the alphabet looks only at headwords.
 - `compare` shows just the headwords. Each entry counts as one word, even if another has the same
   headword.
+- `why` may be given whole entries. It answers and warns just as it does for their headwords.
 - A line of only spaces or tabs is dropped. A gloss with an empty headword is kept, and comes first.
 
 ## Writing rules
@@ -162,7 +163,7 @@ text back before printing it. If that gave another alphabet or other marks, the 
 Only tested:
 - reading and writing the notation, including that a mark is one character
 - the built-in base alphabet
-- passing the right files to the proved code, and just the headwords to `compare` and the warning
+- passing the right files to the proved code, and just the headwords to `why`, `compare` and the warning
 - the warning, and the wording of all output, including its lists of marks, the rules that `why`
   cites, and `compare`'s counts and reasons
 

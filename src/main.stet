@@ -126,8 +126,9 @@ fn explain_file(base: Alphabet, file: cli.File) -> Text {
   in_file(file, () => rule_report.explain_rules(base, notation.parse_rules(text)))
 }
 
-fn explain_words(base: Alphabet, rules: cli.File, word: Str, other: Str) -> Text {
+fn explain_words(base: Alphabet, rules: cli.File, entry: Str, other_entry: Str) -> Text {
   alphabet = apply_file(base, rules)
+  (word, other) = (word_list.headword(entry), word_list.headword(other_entry))
   warn_of_undefined(rules, Collator(alphabet), [word, other])
   word_report.explain_order(alphabet, word, other)
 }

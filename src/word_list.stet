@@ -29,7 +29,7 @@ fn may_be_cut(line: Str) -> Bool {
   gloss.split('\t').any(column => column.starts_with(`"`) and column.count(`"`) % 2 == 1)
 }
 
-fn headword(line: Str) -> Str {
+pub fn headword(line: Str) -> Str {
   claim line.starts_with(result) and not result.has('\t')
   claim result == line or line.get(result.size) == '\t'
 

@@ -26,10 +26,10 @@ done
 # U+10FEE1 is a real character too, though it's what that á arrives as.
 "$PROGRAM" why rules "$(printf '\364\217\273\241')" b | grep -qF 'b < \U0010FEE1,'
 
-# Only a list has glosses, so a tab is a part of the word that why is given.
-"$PROGRAM" why rules "$(printf 'ja\tog')" jahki > out 2> err
-grep -qF 'h < \u0009,' out
-grep -qF 'its letters: \u0009' err
+# An entry that's pasted from a list is explained by its headword.
+"$PROGRAM" why rules ja jahki > expected
+"$PROGRAM" why rules "$(printf 'ja\tog')" jahki 2> err | diff expected -
+test ! -s err
 
 if [ -c /dev/full ]; then
   code=0
