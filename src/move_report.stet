@@ -5,7 +5,7 @@ import ./columns
 import ./consolidation
 import ./moves { Placed }
 import ./notation { printable, written_list }
-import ./word_report { short_reason }
+import ./word_report { Reading, short_reason }
 
 pub fn describe_moves(
   old_alphabet: Alphabet,
@@ -17,36 +17,53 @@ pub fn describe_moves(
   (old_collator, new_collator) = (Collator(old_alphabet), Collator(new_alphabet))
   var rows: List<List<Text>> = [["word", "old", "new", "now", "because", "was"]]
   var moved = 0, shifted = 0
-  for place, word in words {
-    if word.change is not :stays {
-      moved += 1
-    } else if word.old_place != place {
-      shifted += 1
-      if not lists_shifts { continue }
-    } else {
-      continue
-    }
 
-    cells: List<Text> = [printable(word.spelling), "{word.old_place + 1}", "{place + 1}"]
-    rows.push(cells + change_cells(old_collator, new_collator, word))
+  // Any number of rows may name one long entry, so each word that's named is read only once.
+  var named = Map<Int, Readings>()
+  for place, word in words {
+    match word.change {
+      :now_after(at) | :now_before(at) => {
+        moved += 1
+        passed =
+          named.get_or_insert_by(at, () => Readings(old_collator, new_collator, words[at].spelling))
+        mover = Readings(old_collator, new_collator, word.spelling)
+        name = shortened(words[at].spelling)
+        change_cells = if at < place {
+          ["after {name}"] + reasons(passed, mover)
+        } else {
+          ["before {name}"] + reasons(mover, passed)
+        }
+
+        rows.push(place_cells(word, place) + change_cells)
+      }
+      :stays => {
+        // A word names one of the two nearest that stay, so the earlier ones are done with.
+        named.retain((at, _) => at >= place)
+        if word.old_place == place { continue }
+        shifted += 1
+        if lists_shifts { rows.push(place_cells(word, place) + ["shifts"]) }
+      }
+    }
   }
 
   listing = if moved == 0 { "" } else { "\n" + columns.format(rows, [:left, :right, :right]) }
   "{alphabet_changes(old_alphabet, new_alphabet)}\n{summary(moved, shifted, words.size)}\n{listing}"
 }
 
-fn change_cells(old_collator: Collator, new_collator: Collator, word: Placed) -> List<Text> {
-  (passing, now_first, now_second) = match word.change {
-    :stays => return ["shifts"]
-    :now_after(other) => ("after {shortened(other)}", other, word.spelling)
-    :now_before(other) => ("before {shortened(other)}", word.spelling, other)
-  }
+fn place_cells(word: Placed, place: Int) -> List<Text> {
+  [printable(word.spelling), "{word.old_place + 1}", "{place + 1}"]
+}
 
-  [
-    passing,
-    short_reason(new_collator, now_first, now_second),
-    short_reason(old_collator, now_second, now_first),
-  ]
+// A word as the old and the new rules read it.
+data Readings { was: Reading, now: Reading }
+
+fn Readings.new(old_collator: Collator, new_collator: Collator, spelling: Str) -> Readings {
+  Readings { was: Reading(old_collator, spelling), now: Reading(new_collator, spelling) }
+}
+
+// Says why `first` is now ahead of `second`, and why it was behind.
+fn reasons(first: Readings, second: Readings) -> List<Text> {
+  [short_reason(first.now, second.now), short_reason(second.was, first.was)]
 }
 
 const max_name_characters = 60

@@ -116,7 +116,7 @@ test "both reports give each character of a spelling, or else its code" (drawn: 
 }
 
 // Says why `first` is ahead of `second` now, and why it was behind before.
-fn reasons(earlier: Model, later: Model, first: Str, second: Str) -> List<Text> {
+fn models_reasons(earlier: Model, later: Model, first: Str, second: Str) -> List<Text> {
   [later.reason(first, second)?.1 else "a tie", earlier.reason(second, first)?.1 else "a tie"]
 }
 
@@ -137,10 +137,14 @@ test "each word that moves is listed, with the model's places and reasons" (
     if word.change is not :stays { moved += 1 }
     match word.change {
       :stays => if lists_shifts and was != now { rows.push(cells + ["shifts"]) }
-      :now_after(other) =>
-        rows.push(cells + ["after {other}"] + reasons(earlier, later, other, word.spelling))
-      :now_before(other) =>
-        rows.push(cells + ["before {other}"] + reasons(earlier, later, word.spelling, other))
+      :now_after(at) => {
+        other = new_order[at]
+        rows.push(cells + ["after {other}"] + models_reasons(earlier, later, other, word.spelling))
+      }
+      :now_before(at) => {
+        other = new_order[at]
+        rows.push(cells + ["before {other}"] + models_reasons(earlier, later, word.spelling, other))
+      }
     }
   }
 

@@ -9,8 +9,9 @@ import ./consolidation { changed_letters }
 import ./increasing { cannot_add, is_increasing, longest_increasing }
 import ./word_order { uses_any, word_pieces }
 
-// A word that moves names a word that stays, and that used to be on its other side.
-pub type Change = stays | now_after(Str) | now_before(Str)
+// A word that moves names a word that stays, and that used to be on its other side, by that word's
+// place in the new order.
+pub type Change = stays | now_after(Int) | now_before(Int)
 
 // `old_place` is the word's place in the old order, counted from 0.
 pub data Placed { spelling: Str, old_place: Int, change: Change }
@@ -29,16 +30,11 @@ pub spec fn is_truthful(words: [Placed], place: Int) -> Bool {
   word = words.get(place) else return false
   match word.change {
     :stays => true
-    :now_after(name) => any at in 0..place {
-      words[at].spelling == name
-        and words[at].change is :stays
-        and words[at].old_place > word.old_place
-    }
-    :now_before(name) => any at in place + 1..words.size {
-      words[at].spelling == name
-        and words[at].change is :stays
-        and words[at].old_place < word.old_place
-    }
+    :now_after(at) =>
+      0 <= at < place and words[at].change is :stays and words[at].old_place > word.old_place
+    :now_before(at) => place < at < words.size
+      and words[at].change is :stays
+      and words[at].old_place < word.old_place
   }
 }
 
@@ -179,9 +175,9 @@ fn mark_moves(edit words: List<Placed>, staying_places: [Int]) {
 
     for place in start..end {
       words[place].change = if start > 0 and words[start - 1].old_place > words[place].old_place {
-        :now_after(words[start - 1].spelling)
+        :now_after(start - 1)
       } else {
-        :now_before(words[end].spelling)
+        :now_before(end)
       }
     }
 

@@ -5,12 +5,13 @@ fn applied(base: Alphabet, rules: Str) -> Alphabet { base.with_rules(notation.pa
 
 fn moves(old_rules: Str, new_rules: Str, words: Str) -> List<Text> {
   latin = Alphabet.latin()
-  compare(applied(latin, old_rules), applied(latin, new_rules), words.split(' ').list())
-    .filter_map(word => match word.change {
-      :stays => none
-      :now_after(other) => some("{word.spelling} after {other}")
-      :now_before(other) => some("{word.spelling} before {other}")
-    })
+  spellings = words.split(' ').list()
+  placed = compare(applied(latin, old_rules), applied(latin, new_rules), spellings)
+  placed.filter_map(word => match word.change {
+    :stays => none
+    :now_after(at) => some("{word.spelling} after {placed[at].spelling}")
+    :now_before(at) => some("{word.spelling} before {placed[at].spelling}")
+  })
 }
 
 test "the words with the changed letter move, even when they're the most" {
@@ -52,10 +53,8 @@ test "no move is missed or made up" (
   for place, word in placed {
     match word.change {
       :stays => {}
-      :now_after(other) =>
-        expect placed[..place].any(it => it.spelling == other and it.old_place > word.old_place)
-      :now_before(other) =>
-        expect placed[place..].any(it => it.spelling == other and it.old_place < word.old_place)
+      :now_after(at) => expect at < place and placed[at].old_place > word.old_place
+      :now_before(at) => expect at > place and placed[at].old_place < word.old_place
     }
   }
 }

@@ -7,7 +7,7 @@ import ./ranks { Decision, Difference, SortKey, deciding_difference, precedes }
 import ./word_order { puts_first, sorts_before, word_letters, word_pieces }
 
 // A word as the collator reads it. Its pieces are its letters and its marks.
-data Reading { spelling: Text, pieces: List<Text>, letters: List<Text>, key: SortKey }
+pub type Reading { spelling: Text, pieces: List<Text>, letters: List<Text>, key: SortKey }
 
 spec fn are_same(texts: [Text], others: [Str]) -> Bool {
   texts.size == others.size and every i in 0..texts.size { texts[i] == others[i] }
@@ -19,7 +19,7 @@ spec fn is_reading(collator: Collator, word: Reading) -> Bool {
     and are_same(word.letters, word_letters(collator.entries, collator.marks, word.spelling))
 }
 
-fn Reading.new(collator: Collator, spelling: Str) -> Reading {
+pub fn Reading.new(collator: Collator, spelling: Str) -> Reading {
   claim result.spelling == spelling and is_reading(collator, result)
 
   text = unicode.nfc(spelling)
@@ -45,9 +45,9 @@ fn contrast(first: Reading, second: Reading, decision: Decision) -> Text {
   }
 }
 
-// Says in a few signs why `earlier` comes before `later`.
-pub fn short_reason(collator: Collator, earlier: Str, later: Str) -> Text {
-  (first, second) = (Reading(collator, earlier), Reading(collator, later))
+// Says in a few signs why `first` comes before `second`. This looks no further than the end of
+// the shorter one.
+pub fn short_reason(first: Reading, second: Reading) -> Text {
   decision = first.key.decision(second.key) else return "a tie"
   contrast(first, second, decision)
 }

@@ -93,12 +93,10 @@ spec fn has_passed(words: [Placed], staying_places: [Int], place: Int, change: C
   word = words.get(place) else return false
   match change {
     :stays => true
-    :now_after(name) => any at in 0..place {
-      words[at].spelling == name and staying_places.has(at) and words[at].old_place > word.old_place
-    }
-    :now_before(name) => any at in place + 1..words.size {
-      words[at].spelling == name and staying_places.has(at) and words[at].old_place < word.old_place
-    }
+    :now_after(at) =>
+      0 <= at < place and staying_places.has(at) and words[at].old_place > word.old_place
+    :now_before(at) =>
+      place < at < words.size and staying_places.has(at) and words[at].old_place < word.old_place
   }
 }
 
