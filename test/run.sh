@@ -36,4 +36,8 @@ if [ -c /dev/full ]; then
   "$PROGRAM" sort rules words > /dev/full 2> err || code=$?
   test "$code" = 3
   grep -q 'the output is incomplete' err
+
+  code=0
+  "$PROGRAM" --help > /dev/full 2> err || code=$?
+  test "$code" = 3
 fi
