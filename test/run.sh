@@ -31,13 +31,13 @@ done
 "$PROGRAM" why rules "$(printf 'ja\tog')" jahki 2> err | diff expected -
 test ! -s err
 
+# Whatever prints exits with 3 if its output is lost.
 if [ -c /dev/full ]; then
-  code=0
-  "$PROGRAM" sort rules words > /dev/full 2> err || code=$?
-  test "$code" = 3
-  grep -q 'the output is incomplete' err
-
-  code=0
-  "$PROGRAM" --help > /dev/full 2> err || code=$?
-  test "$code" = 3
+  for arguments in 'sort rules words' 'explain rules' 'why rules a b' 'compare rules rules words' \
+    'consolidate rules' --help -h help 'help sort' 'why --help'; do
+    code=0
+    "$PROGRAM" $arguments > /dev/full 2> err || code=$?
+    test "$code" = 3 || { echo "$arguments exited with $code"; exit 1; }
+    grep -q 'the output is incomplete' err
+  done
 fi
