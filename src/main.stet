@@ -172,8 +172,22 @@ fn report_error(exit_code: u8, message: Str) -> u8 {
   io.report(exit_code, "alphabet: {system.unquoted_line(message)}")
 }
 
+// Returns the exit code.
+fn print_output(output: Str) -> u8 {
+  io.with_stdout(add => add(output)) catch e {
+    return report_error(3, "the output is incomplete: {e.text()}")
+  }
+
+  0
+}
+
 fn main() -> u8 {
-  options = cli.read<Options>("alphabet") catch e { return cli.report(e) }
+  // The library's own printing of the help would exit with 101 if it was lost.
+  options = cli.read<Options>("alphabet", prints_help: false) catch e {
+    if e.reason is not :help { return cli.report(e) }
+    return print_output(e.help.map(line => "{line}\n").join(""))
+  }
+
   output = run(options) catch e {
     return match e {
       Mistake(mistake) => report_error(1, mistake.message)
@@ -181,9 +195,5 @@ fn main() -> u8 {
     }
   }
 
-  io.with_stdout(add => add(output)) catch e {
-    return report_error(3, "the output is incomplete: {e.text()}")
-  }
-
-  0
+  print_output(output)
 }

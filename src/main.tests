@@ -630,7 +630,7 @@ test "a missing file or operand exits with 2" with scenarios {
 
 test "a reader that goes away ends the tool with 141" with scenarios {
   with_tool(() => {
-    process = start_command("sort now words")
+    process = start_command(each("sort now words", "--help"))
     process.close_output()
     expect process.wait_for_exit(1m) == 141
   })
