@@ -92,9 +92,9 @@ and may run over several lines.
 - The longest defined sequence is matched first. It doesn't matter whether č is stored as one
   character or as c and a caron, and `sort` prints a word as it was stored.
 - A rule places just the form that it names, so name the capitals too.
-- Write the letter n' as `n''`, since a lone apostrophe opens a quote. Quoted text that holds `<`, `=`,
-  `&` or `#` with any other character is refused, in a base alphabet too, so `&n < n' <<< N'` is a
-  mistake. `'<'` alone and escapes such as `\<` are allowed.
+- Write the letter n' as `n''`, since a lone apostrophe opens a quote. Quoted text that holds `<`,
+  `=`, `&` or `#` with any other character is refused, in a base alphabet too, so `&n < n' <<< N'` is
+  a mistake. `'<'` alone and escapes such as `\<` are allowed.
 - What follows `&` has to be one letter of the alphabet so far. CLDR's expansions, such as
   `&ae << æ`, and its other options are refused.
 - The base alphabet is space, `-`, `'`, `.`, 0 to 9, and a to z with capitals. `--base FILE` names
@@ -163,13 +163,15 @@ text back before printing it. If that gave another alphabet or other marks, the 
 Only tested:
 - reading and writing the notation, including that a mark is one character
 - the built-in base alphabet
-- passing the right files to the proved code, and just the headwords to `why`, `compare` and the warning
-- the warning, and the wording of all output, including its lists of marks, the rules that `why`
+- passing the right files to the proved code, and just the headwords to `why`, `compare` and the
+  warning about undefined characters
+- the warnings, and the wording of all output, including its lists of marks, the rules that `why`
   cites, and `compare`'s counts and reasons
 
-What `sort`, `why`, `compare` and `consolidate` answer, and the warning, are compared with a separate
-plain model on generated rules and words. Those have skipped marks, punctuation, accents typed apart
-from their letters and, for `sort`, glosses. The rest is tested mostly on examples.
+What `sort`, `why`, `compare` and `consolidate` answer, and the warning about undefined characters,
+are compared with a separate plain model on generated rules and words. Those have skipped marks,
+punctuation, accents typed apart from their letters, and glosses with line breaks. Amendments, quoted
+cells and stray apostrophes are generated too. The rest is tested mostly on examples.
 
 src/distances.stet says what a rule means, src/rule_files.stet what a file of them does, and
 src/word_order.stet what order an alphabet gives to words. The longer proofs are in src/proofs/.

@@ -1,5 +1,8 @@
 # Reviews
 
+Both bugs below have since been mended, and so has the first case for the owner in each review.
+README.md no longer consolidates before comparing. The owner decided that the rest stay as built.
+
 ## 2027-01-08, at 1e3600c
 
 Two bugs, both in `compare`. None was found in `sort`, `why`, `explain` or `consolidate`.
