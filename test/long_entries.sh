@@ -1,6 +1,6 @@
 #!/bin/sh
 # An entry's length should add to the work of $PROGRAM only once, whatever part it has in a report.
-# Each run takes under a second. Reading a long entry again for each word would take an hour.
+# Each run takes about a second. Reading a long entry again for each word would take an hour.
 set -eu
 
 # The new rules bring the a words and the z words together, between the entries under l and n. So
