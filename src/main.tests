@@ -45,10 +45,25 @@ test "sort reads a file or standard input" with scenarios {
   })
 }
 
+test "sort follows [before], accents, cases and ties together" with scenarios {
+  with_tool(() => {
+    write_file("rules", "&[before 1]b < á <<< Á\n&e << é <<< É\n&v = w\n")
+    expect run_command("sort rules", input: "wa\nba\nÉa\neb\nva\náa\nEa\naz\néa\nea\nÁa\n")
+      == prints("az\náa\nÁa\nba\nea\nEa\néa\nÉa\neb\nwa\nva\n")
+  })
+}
+
 test "sort keeps repeats and spaces, and drops only blank lines and line endings" with scenarios {
   with_tool(() => {
     expect run_command("sort now", input: "\u{feff}b \r\n\r\nc\u{30c}\n  \nb \n a\nb")
       == prints(" a\nb\nb \nb \nc\u{30c}\n")
+  })
+}
+
+test "a list's byte-order mark is dropped even if it's doubled, but not later on" with scenarios {
+  with_tool(() => {
+    expect run_command("sort now", input: "\u{feff}\u{feff}b\n\u{feff}\na\n") == prints("a\nb\n")
+    expect run_command("sort now", input: "\n\u{feff}a\nb\n").stdout == "b\n\u{feff}a\n"
   })
 }
 
@@ -63,6 +78,18 @@ test "a lone CR counts in a mistake's line number" with scenarios {
     write_file("mac", "&c < č\r&ø < x\r")
     expect run_command("explain mac")
       == refuses(1, "mac:2: ø isn't in the alphabet yet, so it can't follow &")
+  })
+}
+
+test "in rules, every kind of line break counts in a mistake's line, even after a tab"
+    with scenarios {
+  with_tool(() => {
+    write_file("a", "&c < č\n")
+    write_file("b", "\u{feff}# A note.\u{2028}&č <<< Č\r\n&d < đ\t\u{b}&z < ž\r&ø < x\n")
+    expect run_command("consolidate a b")
+      == refuses(1, "b:5: ø isn't in the alphabet yet, so it can't follow &")
+    write_file("latin1", concat(["&d < đ\t\u{b}&z < ", [0xe1]]))
+    expect run_command("explain latin1") == refuses(1, "latin1:2: this line isn't UTF-8")
   })
 }
 
@@ -104,6 +131,16 @@ test "sort warns of characters that aren't in the alphabet" with scenarios {
       == CommandResult { stdout: "z\u{8}a\né\né\n", stderr: "{warning} \\u0008 é\n" }
     expect run_command("sort now", input: "абвгдежзийклмнопрстуфх").stderr
       == "{warning} а б в г д е ж з и й к л м н о п р с т у and 2 more\n"
+  })
+}
+
+test "an empty file of rules leaves other scripts after z, and the warning lists 20"
+    with scenarios {
+  with_tool(() => {
+    write_file("empty", "")
+    outcome = run_command("sort empty", input: "абвгдежзийклмнопрстуфх\nz\n")
+    expect (outcome.exit_code, outcome.stdout) == (0, "z\nабвгдежзийклмнопрстуфх\n")
+    expect outcome.stderr.ends_with(" у and 2 more\n")
   })
 }
 
@@ -297,6 +334,21 @@ test "explain puts a file's rules in words" with scenarios {
   })
 }
 
+test "explain shows a sequence, a tie and a move on another base" with scenarios {
+  with_tool(() => {
+    write_file("rules", "&c < ch = ĉ\n&[before 2]a << b\n")
+    expect run_command("--base small explain rules") == prints("""
+      line 1  &c < ch            ch goes after c, as its own letter (2 characters that count as one letter)
+      line 1  &ch = ĉ            ĉ sorts the same as ch
+      line 2  &[before 2]a << b  b moves before a, differing in accent
+
+      The resulting alphabet:
+        b << a <<< A < B < c < ch = ĉ
+
+      """)
+  })
+}
+
 test "explain shows what's skipped" with scenarios {
   with_tool(() => {
     write_file("base", "'-' < a <<< A < b <<< B\n")
@@ -326,6 +378,25 @@ test "why explains a pair, whichever is given first" with scenarios {
       Letter 1 decides: c < č, the first letter difference.
         c is from the base alphabet
         č was placed by line 1: &c < č
+
+      """)
+  })
+}
+
+test "why names an earlier accent that a letter of two characters outranks" with scenarios {
+  with_tool(() => {
+    write_file("rules", "&a << á <<< Á\n&n < nj <<< Nj <<< NJ\n")
+    expect run_command("why rules anja Ánu") == prints("""
+      Ánu comes before anja.
+
+        Ánu:   Á  n   u
+        anja:  a  nj  a
+                  ^
+
+      Letter 2 decides: n < nj, the first letter difference.
+      That outranks the accent difference at letter 1 (a << Á).
+        n is from the base alphabet
+        nj was placed by line 2: &n < nj
 
       """)
   })
@@ -426,6 +497,49 @@ test "compare shows what a new mark moves" with scenarios {
 
       word      old  new  now            because    was
       e-poasta    1    3  after epoasta  p <<<< \\-  \\- < p
+
+      """)
+  })
+}
+
+test "compare lists placed letters, dropped letters and both kinds of changed mark" with scenarios {
+  with_tool(() => {
+    write_file("old", "&c < č <<< Č\n[skip '-']\n")
+    write_file("new", "[skip ʹ]\n")
+    expect run_command("compare old new", input: "ča\nda\ne-p\nea\n") == CommandResult {
+      stdout: """
+        Letters that the new rules place differently:
+          &' ' < \\-
+        Letters that only the old rules have: č Č
+        Newly skipped: ʹ
+        No longer skipped: \\-
+
+        2 of 4 words move, and 1 more only shifts to make room.
+
+        word  old  new  now        because  was
+        e-p     4    2  before ea  \\- < a   a < p
+        ča      1    4  after ea   e < č    č < e
+
+        """,
+      stderr: "alphabet: warning: not in the alphabet of new, so put after all its letters: č\n",
+    }
+  })
+}
+
+test "compare moves the words of a placed letter, and not of the base letter it passes"
+    with scenarios {
+  with_tool(() => {
+    write_file("old", "&a < á <<< Á\n")
+    write_file("new", "&b < á <<< Á\n")
+    expect run_command("compare old new", input: "beana\nálgu\náhkku\n") == prints("""
+      Letters that the new rules place differently:
+        &b < á <<< Á
+
+      2 of 3 words move, and 1 more only shifts to make room.
+
+      word   old  new  now          because  was
+      áhkku    1    2  after beana  b < á    á < b
+      álgu     2    3  after beana  b < á    á < b
 
       """)
   })
@@ -551,6 +665,15 @@ test "consolidate applies its files in order" with scenarios {
     expect run_command("consolidate now change") == prints("&a << á <<< Á\n&c < č <<< Č < ʒ\n")
     expect run_command("consolidate change now")
       == refuses(1, "change:2: č isn't in the alphabet yet, so it can't follow &")
+  })
+}
+
+test "consolidate anchors a letter anew when a later file moves its anchor" with scenarios {
+  with_tool(() => {
+    write_file("a", "&c < č <<< Č\n&z < š\n")
+    write_file("b", "# č stays where it was placed.\n&z < c <<< C\n&[before 2]s << š <<< Š\n")
+    expect run_command("consolidate a b")
+      == prints("&b < č <<< Č\n&[before 2]s << š <<< Š\n&z < c <<< C\n")
   })
 }
 
