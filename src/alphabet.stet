@@ -10,6 +10,10 @@ pub data Entry { letter: Text, level: Level, placed_by: Rule? = none } where not
 // The characters that are skipped, each with the line of the last rule that skipped it.
 pub type Marks = Map<Text, Int>
 
+// `history` and the entries' `placed_by` both hold rules, but answer different questions. `history`
+// has every statement, even a skip or a rule that was overridden, since that's how `compare` knows
+// an amendment. `placed_by` has just the rule that's in force for one letter, which `why` cites and
+// `compare` guesses by. Finding that in `history` would take a search for each letter.
 pub type Alphabet {
   pub readonly entries: List<Entry>,
   pub readonly marks: Marks = Map(),

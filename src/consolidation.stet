@@ -7,7 +7,6 @@ import ./distances {
   can_apply, distance, distance_by_rules, gap, has_letter, has_ruled_distances, is_defined,
   position, strength,
 }
-import ./history { likely_unchanged }
 import ./increasing { longest_increasing }
 import ./notation { Level, Rule, Skip, Statement }
 import ./rule_files { accounts_for, can_follow_statements, follows_statements }
@@ -76,16 +75,9 @@ pub spec fn sort_alike(one: Alphabet, other: Alphabet) -> Bool {
   }
 }
 
-// Writes a chain for each run of the target's letters that aren't already in place in the source.
-pub fn changes(source: Alphabet, target: Alphabet) -> Text {
-  notation.write_rules(as_statements(changing_rules(source, target), []))
-}
-
-fn changing_rules(source: Alphabet, target: Alphabet) -> List<Rule> {
-  placing_rules(source, target, likely_unchanged(source, target))
-}
-
-// Returns a rule for each of those letters, in the target's order.
+// Returns a rule for each of the target's letters that isn't already in place in the source, in the
+// target's order. When two letters have passed each other, either could get the rule. Then the
+// letters in the first of the preferred sets stay, then those in the next, and then any others.
 pub fn placing_rules(source: Alphabet, target: Alphabet, preferred: [Set<Text>]) -> List<Rule> {
   claim can_apply(source.entries, result)
   claim every entry in target.entries { is_defined(source.entries, result, entry.letter) }
@@ -150,8 +142,7 @@ fn rule_in_run(source: Alphabet, entries: [Entry], start: Int, end: Int, at: Int
 // A letter that both alphabets have.
 data Shared { in_source: Int, in_target: Int }
 
-// Returns the positions in the target of the letters that need no rule. Where there's a choice,
-// those in the first of the preferred sets stay, then those in the next, and then any others.
+// Returns the positions in the target of the letters that need no rule.
 fn letters_in_place(source: Alphabet, target: Alphabet, preferred: [Set<Text>]) -> List<Int> {
   claim can_all_stay(source, target, result)
 
@@ -239,34 +230,4 @@ fn strongest(entries: [Entry], from: Int, to: Int) -> Level {
   }
 
   level
-}
-
-// Returns the letters that `changes` places, those that only the source has, and the characters
-// that just one of the alphabets skips.
-pub fn changed_letters(source: Alphabet, target: Alphabet) -> Set<Text> {
-  claim agree_except(source.entries, target.entries, result)
-  claim skip_alike_except(source.marks, target.marks, result)
-  claim if changing_rules(source, target) returns rules {
-    every letter: Text {
-      result.has(letter)
-        == ((any rule in rules { rule.letter == letter })
-          or (has_letter(source.entries, letter) and not has_letter(target.entries, letter))
-          or source.marks.has(letter) != target.marks.has(letter))
-    }
-  }
-
-  rules = changing_rules(source, target)
-  changed = Set.of(rules.map(rule => rule.letter))
-    .union(Set.of(source.letters_not_in(target)))
-    .union(changed_marks(source, target))
-  proof unplaced_letters_agree(source.entries, target.entries, rules, changed)
-  changed
-}
-
-fn changed_marks(source: Alphabet, target: Alphabet) -> Set<Text> {
-  claim every mark: Text {
-    result.has(mark) == (source.marks.has(mark) != target.marks.has(mark))
-  }
-
-  Set.of(source.marks_not_in(target)).union(Set.of(target.marks_not_in(source)))
 }

@@ -1,8 +1,10 @@
 import ./model { Letter, Model, Sign, Step, small_base }
 
-fn applied(base: Alphabet, rules: Str) -> Alphabet { base.with_rules(notation.parse_rules(rules)) }
+pub fn applied(base: Alphabet, rules: Str) -> Alphabet {
+  base.with_rules(notation.parse_rules(rules))
+}
 
-fn placed_letters(rules: Str) -> List<Text> {
+pub fn placed_letters(rules: Str) -> List<Text> {
   notation.parse_rules(rules)
     .filter_map(statement => if statement is :place(rule) { some(copy rule.letter) } else { none })
 }
@@ -91,70 +93,4 @@ test "so they do for every two rules on four letters" {
     expect_same_order([first])
     for second in steps { expect_same_order([first, second]) }
   }
-}
-
-fn skipped_by_one(earlier: Model, later: Model) -> List<Text> {
-  (earlier.marks.keys() + later.marks.keys()).filter(
-    mark => earlier.marks.has(mark) != later.marks.has(mark)
-  )
-}
-
-test "the changed letters are those that get a rule, are dropped, or just one proposal skips" (
-  old_steps: List<Step>,
-  new_steps: List<Step>,
-) {
-  (earlier, later) = (Model(old_steps), Model(new_steps))
-  base = Alphabet.parse(small_base)
-  (source, target) = (applied(base, earlier.rules), applied(base, later.rules))
-  placed = placed_letters(changes(source, target))
-  dropped = earlier.numbers.keys().filter(letter => not later.numbers.has(letter))
-  expect changed_letters(source, target)
-    == Set.of(placed + dropped + skipped_by_one(earlier, later))
-  expect changed_letters(target, target).is_empty()
-}
-
-// The steps are few, so that some of the base's letters are left alone.
-type FewSteps = List<Step> where it.size <= 6
-
-test "a letter that neither proposal places only counts as changed if just one skips it" (
-  shared_steps: FewSteps,
-  old_steps: FewSteps,
-  new_steps: FewSteps,
-) {
-  base = Alphabet.parse(small_base)
-  (earlier, later) = (Model(shared_steps + old_steps), Model(shared_steps + new_steps))
-  changed = changed_letters(applied(base, earlier.rules), applied(base, later.rules))
-  placed = Set.of((shared_steps + old_steps + new_steps).map(step => copy step.letter.text))
-  expect changed.difference(placed) == Set.of(skipped_by_one(earlier, later)).difference(placed)
-}
-
-// The amended file has other comments and layout, so no rule is on the same line in both.
-fn expect_only_added_letters(old_steps: [Step], added_steps: [Step]) {
-  (earlier, later) = (Model(old_steps), Model(old_steps + added_steps))
-  amended = "# Amended.\n" + notation.write_rules(notation.parse_rules(later.rules))
-  proposed = placed_letters(later.rules.trim_prefix(earlier.rules))
-  base = Alphabet.parse(small_base)
-  for letter in placed_letters(changes(applied(base, earlier.rules), applied(base, amended))) {
-    expect proposed.any(other => other == letter or later.are_tied(letter, other))
-  }
-}
-
-test "an amendment's list has only letters that it places, or their equals" (
-  old_steps: List<Step>,
-  added_steps: FewSteps,
-) {
-  expect_only_added_letters(old_steps, added_steps)
-}
-
-test "so it has when the amendment repeats some of the old rules" (steps: List<(Step, Bool)>) {
-  repeated = steps.filter(((_, is_repeated)) => is_repeated)
-  expect_only_added_letters(steps.map(pair => pair.0), repeated.map(pair => pair.0))
-}
-
-test "no letter counts as changed when other rules give the same alphabet" (steps: List<Step>) {
-  base = Alphabet.parse(small_base)
-  original = applied(base, Model(steps).rules)
-  rebuilt = applied(base, consolidate(base, original))
-  expect changed_letters(original, rebuilt).is_empty()
-  expect changed_letters(rebuilt, original).is_empty()
 }

@@ -1,10 +1,10 @@
 // Shows what changes between two proposals, in the alphabet and in a list of words.
 import ./alphabet { Alphabet }
+import ./changes { Changes }
 import ./collator { Collator }
 import ./columns
-import ./consolidation
 import ./moves { Placed }
-import ./notation { printable, written_list }
+import ./notation { Statement, printable, written_list }
 import ./word_report { Reading, short_reason }
 
 pub fn describe_moves(
@@ -47,7 +47,8 @@ pub fn describe_moves(
   }
 
   listing = if moved == 0 { "" } else { "\n" + columns.format(rows, [:left, :right, :right]) }
-  "{alphabet_changes(old_alphabet, new_alphabet)}\n{summary(moved, shifted, words.size)}\n{listing}"
+  heading = describe_changes(Changes(old_alphabet, new_alphabet))
+  "{heading}\n{summary(moved, shifted, words.size)}\n{listing}"
 }
 
 fn place_cells(word: Placed, place: Int) -> List<Text> {
@@ -84,17 +85,15 @@ fn verb(plural: Str, count: Int) -> Text {
   if count == 1 { "{plural}s" } else { plural }
 }
 
-fn alphabet_changes(old_alphabet: Alphabet, new_alphabet: Alphabet) -> Text {
-  rules = consolidation.changes(old_alphabet, new_alphabet)
+fn describe_changes(changes: Changes) -> Text {
+  rules = notation.write_rules(changes.rules.map(rule => Statement.place(rule)))
   var text = ""
   if not rules.is_empty() { text.add("Letters that the new rules place differently:\n") }
   for line in rules.lines() { text.add("  {line}\n") }
 
-  dropped =
-    old_alphabet.letters_not_in(new_alphabet).filter(letter => not new_alphabet.marks.has(letter))
-  text.add(line_if_any("Letters that only the old rules have", dropped))
-  text.add(line_if_any("Newly skipped", new_alphabet.marks_not_in(old_alphabet)))
-  text.add(line_if_any("No longer skipped", old_alphabet.marks_not_in(new_alphabet)))
+  text.add(line_if_any("Letters that only the old rules have", changes.dropped_letters))
+  text.add(line_if_any("Newly skipped", changes.newly_skipped))
+  text.add(line_if_any("No longer skipped", changes.no_longer_skipped))
   if text.is_empty() { "Both sets of rules give the same alphabet.\n" } else { text }
 }
 

@@ -8,7 +8,7 @@ fn applied(model: Model) -> Alphabet {
 fn changes_between(old_rules: Str, new_rules: Str) -> Text {
   alphabets =
     [old_rules, new_rules].map(rules => Alphabet.latin().with_rules(notation.parse_rules(rules)))
-  alphabet_changes(alphabets[0], alphabets[1])
+  describe_changes(Changes(alphabets[0], alphabets[1]))
     .trim_prefix("Letters that the new rules place differently:")
     .trim()
 }

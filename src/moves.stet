@@ -4,8 +4,8 @@ part proofs/moves
 
 import unicode
 import ./alphabet { Alphabet }
+import ./changes { Changes }
 import ./collator { Collator, Word }
-import ./consolidation { changed_letters }
 import ./increasing { cannot_add, is_increasing, longest_increasing }
 import ./word_order { uses_any, word_pieces }
 
@@ -69,7 +69,7 @@ pub fn compare(old_alphabet: Alphabet, new_alphabet: Alphabet, spellings: [Str])
       or is_changed(
         old_alphabet,
         new_alphabet,
-        changed_letters(old_alphabet, new_alphabet),
+        Changes(old_alphabet, new_alphabet).pieces,
         word.spelling,
       )
   }
@@ -82,7 +82,7 @@ pub fn compare(old_alphabet: Alphabet, new_alphabet: Alphabet, spellings: [Str])
     change: :stays,
   })
 
-  changed = changed_letters(old_alphabet, new_alphabet)
+  changed = Changes(old_alphabet, new_alphabet).pieces
   is_affected = words.map(word => has_any_letter(collators, word.spelling, changed))
   spec old_order = collators[0].sort(spellings)
   spec new_order = collators[1].sort(spellings)
