@@ -5,7 +5,7 @@ import ./collator { Collator }
 import ./columns
 import ./moves { Placed }
 import ./notation { Statement, printable, written_list }
-import ./word_report { Reading, short_reason }
+import ./reading { Reading, short_reason }
 
 pub fn describe_moves(
   old_alphabet: Alphabet,

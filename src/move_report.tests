@@ -1,5 +1,6 @@
 import unicode
 import ./model { Model, Step, short_words, small_base }
+import ./word_report
 
 fn applied(model: Model) -> Alphabet {
   Alphabet.parse(small_base).with_rules(notation.parse_rules(model.rules))
