@@ -8,6 +8,7 @@ import ./collator { Collator }
 import ./consolidation
 import ./move_report
 import ./notation
+import ./proposal { Proposal }
 import ./rule_report
 import ./word_list
 import ./word_report
@@ -26,11 +27,11 @@ type Command =
   // say why one word comes before the other
   | why(rules: cli.File, word: TypedWord, other: TypedWord)
   // show which words move between two sets of rules
-  | compare(old_rules: cli.File, new_rules: cli.File, words: cli.FileOrDash?, Comparison)
+  | compare(old_rules: cli.File, new_rules: cli.File, words: cli.FileOrDash?, CompareOptions)
   // apply these files in order, and write them as one set of rules
   | consolidate(rules: RuleFiles)
 
-data Comparison {
+data CompareOptions {
   all: Bool,  // also list the words that only shift to make room
 }
 
@@ -140,14 +141,14 @@ fn compare_files(
   list: cli.File?,
   lists_shifts: Bool,
 ) -> Text {
-  old_alphabet = apply_file(base, old_rules)
-  new_alphabet = apply_file(base, new_rules)
+  was = Proposal(apply_file(base, old_rules))
+  now = Proposal(apply_file(base, new_rules))
   text = read_list(list)
   lines = word_list.entry_lines(text)
   spellings = word_list.headwords(lines)
-  warn_of_undefined(old_rules, Collator(old_alphabet), spellings)
-  warn_of_undefined(new_rules, Collator(new_alphabet), spellings)
-  move_report.describe_moves(old_alphabet, new_alphabet, spellings, lists_shifts)
+  warn_of_undefined(old_rules, was.collator, spellings)
+  warn_of_undefined(new_rules, now.collator, spellings)
+  move_report.describe_moves(was, now, spellings, lists_shifts)
 }
 
 fn consolidate_files(base: Alphabet, files: [cli.File]) -> Text {
@@ -162,8 +163,8 @@ fn run(options: Options) -> Text {
     :sort(rules, words) => sort_list(base, rules, words?.file())
     :explain(rules) => explain_file(base, rules)
     :why(rules, word, other) => explain_words(base, rules, as_typed(word), as_typed(other))
-    :compare(old_rules, new_rules, words, comparison) =>
-      compare_files(base, old_rules, new_rules, words?.file(), comparison.all)
+    :compare(old_rules, new_rules, words, compare_options) =>
+      compare_files(base, old_rules, new_rules, words?.file(), compare_options.all)
     :consolidate(files) => consolidate_files(base, files)
   }
 }

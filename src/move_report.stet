@@ -1,20 +1,13 @@
 // Shows what changes between two proposals, in the alphabet and in a list of words.
-import ./alphabet { Alphabet }
 import ./changes { Changes }
-import ./collator { Collator }
 import ./columns
-import ./moves { Placed }
+import ./moves { Comparison, Placed }
 import ./notation { Statement, printable, written_list }
+import ./proposal { Proposal }
 import ./reading { Reading, short_reason }
 
-pub fn describe_moves(
-  old_alphabet: Alphabet,
-  new_alphabet: Alphabet,
-  spellings: [Str],
-  lists_shifts: Bool,
-) -> Text {
-  words = moves.compare(old_alphabet, new_alphabet, spellings)
-  (old_collator, new_collator) = (Collator(old_alphabet), Collator(new_alphabet))
+pub fn describe_moves(was: Proposal, now: Proposal, spellings: [Str], lists_shifts: Bool) -> Text {
+  Comparison { changes, words } = moves.compare(was, now, spellings)
   var rows: List<List<Text>> = [["word", "old", "new", "now", "because", "was"]]
   var moved = 0, shifted = 0
 
@@ -24,9 +17,8 @@ pub fn describe_moves(
     match word.change {
       :now_after(at) | :now_before(at) => {
         moved += 1
-        passed =
-          named.get_or_insert_by(at, () => Readings(old_collator, new_collator, words[at].spelling))
-        mover = Readings(old_collator, new_collator, word.spelling)
+        passed = named.get_or_insert_by(at, () => Readings(was, now, words[at].spelling))
+        mover = Readings(was, now, word.spelling)
         name = shortened(words[at].spelling)
         change_cells = if at < place {
           ["after {name}"] + reasons(passed, mover)
@@ -47,8 +39,7 @@ pub fn describe_moves(
   }
 
   listing = if moved == 0 { "" } else { "\n" + columns.format(rows, [:left, :right, :right]) }
-  heading = describe_changes(Changes(old_alphabet, new_alphabet))
-  "{heading}\n{summary(moved, shifted, words.size)}\n{listing}"
+  "{describe_changes(changes)}\n{summary(moved, shifted, words.size)}\n{listing}"
 }
 
 fn place_cells(word: Placed, place: Int) -> List<Text> {
@@ -58,8 +49,8 @@ fn place_cells(word: Placed, place: Int) -> List<Text> {
 // A word as the old and the new rules read it.
 data Readings { was: Reading, now: Reading }
 
-fn Readings.new(old_collator: Collator, new_collator: Collator, spelling: Str) -> Readings {
-  Readings { was: Reading(old_collator, spelling), now: Reading(new_collator, spelling) }
+fn Readings.new(was: Proposal, now: Proposal, spelling: Str) -> Readings {
+  Readings { was: Reading(was.collator, spelling), now: Reading(now.collator, spelling) }
 }
 
 // Says why `first` is now ahead of `second`, and why it was behind.

@@ -1,9 +1,10 @@
 import unicode
+import ./alphabet { Alphabet }
 import ./model { Model, Step, short_words, small_base }
 import ./word_report
 
-fn applied(model: Model) -> Alphabet {
-  Alphabet.parse(small_base).with_rules(notation.parse_rules(model.rules))
+fn applied(model: Model) -> Proposal {
+  Proposal(Alphabet.parse(small_base).with_rules(notation.parse_rules(model.rules)))
 }
 
 fn changes_between(old_rules: Str, new_rules: Str) -> Text {
@@ -68,7 +69,12 @@ test "two alphabets are only the same if their marks are" {
 // Every word is listed, as long as some start with a and the rest with b.
 fn report_of_moving_a(spellings: [Str]) -> Text {
   latin = Alphabet.latin()
-  describe_moves(latin, latin.with_rules(notation.parse_rules("&z < a")), spellings, true)
+  describe_moves(
+    Proposal(latin),
+    Proposal(latin.with_rules(notation.parse_rules("&z < a"))),
+    spellings,
+    true,
+  )
 }
 
 test "one very long entry doesn't widen the other rows" {
@@ -131,7 +137,7 @@ test "each word that moves is listed, with the model's places and reasons" (
   spellings = words.map(word => word[..])
   (old_order, new_order) = (earlier.sorted(words), later.sorted(words))
   var rows: List<List<Text>> = [["word", "old", "new", "now", "because", "was"]], moved = 0
-  for word in moves.compare(applied(earlier), applied(later), spellings) {
+  for word in moves.compare(applied(earlier), applied(later), spellings).words {
     was = old_order.find(word.spelling) else panic("it's in the list")
     now = new_order.find(word.spelling) else panic("it's in the list")
     cells: List<Text> = [word.spelling, "{was + 1}", "{now + 1}"]

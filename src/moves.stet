@@ -5,8 +5,9 @@ part proofs/moves
 import unicode
 import ./alphabet { Alphabet }
 import ./changes { Changes }
-import ./collator { Collator, Word }
+import ./collator { Word }
 import ./increasing { cannot_add, is_increasing, longest_increasing }
+import ./proposal { Proposal }
 import ./word_order { uses_any, word_pieces }
 
 // A word that moves names a word that stays, and that used to be on its other side, by that word's
@@ -44,53 +45,47 @@ pub spec fn is_changed(one: Alphabet, other: Alphabet, changed: Set<Text>, spell
     or uses_any(word_pieces(other.entries, spelling), changed)
 }
 
-// Returns every word, in the new order.
-pub fn compare(old_alphabet: Alphabet, new_alphabet: Alphabet, spellings: [Str]) -> List<Placed> {
-  claim result.size == spellings.size
-  claim has_places(
-    result,
-    Collator(old_alphabet).sort(spellings),
-    Collator(new_alphabet).sort(spellings),
-  )
+// `words` has every word, in the new order.
+pub data Comparison { changes: Changes, words: List<Placed> }
+
+pub fn compare(was: Proposal, now: Proposal, spellings: [Str]) -> Comparison {
+  from spellings
+  claim identical(result.changes, Changes(was.alphabet, now.alphabet))
+  claim result.words.size == spellings.size
+  claim has_places(result.words, was.collator.sort(spellings), now.collator.sort(spellings))
 
   // No word that's said to stay has passed another.
-  claim every j in 0..result.size {
+  claim every j in 0..result.words.size {
     every i in 0..j {
-      if result[i].change is :stays and result[j].change is :stays {
-        result[i].old_place < result[j].old_place
+      if result.words[i].change is :stays and result.words[j].change is :stays {
+        result.words[i].old_place < result.words[j].old_place
       }
     }
   }
 
-  // No move is made up, and only a word with a changed letter moves.
-  claim every place in 0..result.size { is_truthful(result, place) }
-  claim every word in result {
+  // No move is made up, and only a word with a changed letter or mark moves.
+  claim every place in 0..result.words.size { is_truthful(result.words, place) }
+  claim every word in result.words {
     word.change is :stays
-      or is_changed(
-        old_alphabet,
-        new_alphabet,
-        Changes(old_alphabet, new_alphabet).pieces,
-        word.spelling,
-      )
+      or is_changed(was.alphabet, now.alphabet, result.changes.pieces, word.spelling)
   }
 
-  collators = [Collator(old_alphabet), Collator(new_alphabet)]
-  old_places = places_by_position(collators[0].sort(spellings))
-  var words = collators[1].sort(spellings).map(word => Placed {
+  old_places = places_by_position(was.collator.sort(spellings))
+  var words = now.collator.sort(spellings).map(word => Placed {
     spelling: word.spelling,
     old_place: old_places[word.position],
     change: :stays,
   })
 
-  changed = Changes(old_alphabet, new_alphabet).pieces
-  is_affected = words.map(word => has_any_letter(collators, word.spelling, changed))
-  spec old_order = collators[0].sort(spellings)
-  spec new_order = collators[1].sort(spellings)
+  changes = Changes(was.alphabet, now.alphabet)
+  is_affected = words.map(word => has_any_letter(was, now, word.spelling, changes.pieces))
+  spec old_order = was.collator.sort(spellings)
+  spec new_order = now.collator.sort(spellings)
   proof unaffected_words_keep_order(
-    old_alphabet, new_alphabet, changed, old_order, new_order, words, is_affected,
+    was.alphabet, now.alphabet, changes.pieces, old_order, new_order, words, is_affected,
   )
   mark_moves(edit words, staying(words.map(word => word.old_place), is_affected))
-  words
+  Comparison { changes, words }
 }
 
 // Returns where each line of the list has gone in its sorted order.
@@ -109,12 +104,12 @@ fn places_by_position(order: [Word]) -> List<Int> {
   places
 }
 
-fn has_any_letter(collators: [Collator], spelling: Str, letters: Set<Text>) -> Bool {
-  claim result
-    == any collator in collators { uses_any(word_pieces(collator.entries, spelling), letters) }
+fn has_any_letter(was: Proposal, now: Proposal, spelling: Str, letters: Set<Text>) -> Bool {
+  claim result == is_changed(was.alphabet, now.alphabet, letters, spelling)
 
   text = unicode.nfc(spelling)
-  collators.any(collator => collator.split(text).any(letter => letters.has(letter)))
+  was.collator.split(text).any(letter => letters.has(letter))
+    or now.collator.split(text).any(letter => letters.has(letter))
 }
 
 spec fn increase_below(places: [Int], limit: Int) -> Bool {

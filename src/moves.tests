@@ -6,7 +6,11 @@ fn applied(base: Alphabet, rules: Str) -> Alphabet { base.with_rules(notation.pa
 fn moves(old_rules: Str, new_rules: Str, words: Str) -> List<Text> {
   latin = Alphabet.latin()
   spellings = words.split(' ').list()
-  placed = compare(applied(latin, old_rules), applied(latin, new_rules), spellings)
+  placed = compare(
+    Proposal(applied(latin, old_rules)),
+    Proposal(applied(latin, new_rules)),
+    spellings,
+  ).words
   placed.filter_map(word => match word.change {
     :stays => none
     :now_after(at) => some("{word.spelling} after {placed[at].spelling}")
@@ -42,8 +46,9 @@ test "no move is missed or made up" (
   (earlier, later) = (Model(shared_steps + old_steps), Model(shared_steps + new_steps))
   words = spell(spellings)
   base = Alphabet.parse(small_base)
-  placed =
-    compare(applied(base, earlier.rules), applied(base, later.rules), words.map(word => word[..]))
+  (was, now) = (Proposal(applied(base, earlier.rules)), Proposal(applied(base, later.rules)))
+  spelled = words.map(word => word[..])
+  placed = compare(was, now, spelled).words
   (old_order, new_order) = (earlier.sorted(words), later.sorted(words))
 
   expect placed.map(word => copy word.spelling) == new_order
