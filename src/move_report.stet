@@ -1,8 +1,9 @@
 // Shows what changes between two proposals, in the alphabet and in a list of words.
 import ./changes { Changes }
 import ./columns
+import ./escapes { printable }
 import ./moves { Comparison, Placed }
-import ./notation { Statement, printable, written_list }
+import ./notation { Statement, written_list }
 import ./proposal { Proposal }
 import ./reading { Reading, short_reason }
 

@@ -1,6 +1,8 @@
 // Reads the notation for rules, such as `&c < č <<< Č`, and writes letters in it.
 import scan { ParseError, Scanner }
 import unicode
+import ./escapes { escape }
+import ./line_breaks { is_line_break }
 
 // How two neighbors differ, from the strongest difference to none.
 pub table Level | sign: Str {
@@ -126,12 +128,11 @@ fn skip_blanks(edit input: Scanner) -> Bool {
   loop {
     _ = input.eat_chars_while(c => c.is_space())
     if not input.eat("#") { return not input.is_at_end() }
+
+    // Any line break ends a comment, since one that ran past it would hide rules.
     _ = input.eat_chars_while(c => not is_line_break(c))
   }
 }
-
-// An editor may show any of these as a new line, so a comment that ran past one would hide rules.
-pub fn is_line_break(c: Char) -> Bool { c is '\n'..='\r' | '\u{85}' | '\u{2028}' | '\u{2029}' }
 
 // In rules, every line break ends a line.
 pub fn with_lf_endings(text: Str) -> Text {
@@ -235,21 +236,6 @@ fn read_escape(edit input: Scanner) -> Char? {
 fn is_reserved(c: Char) -> Bool { c is ' '..='/' | ':'..='@' | '['..='`' | '{'..='~' }
 
 fn is_invisible(c: Char) -> Bool { c.is_unsafe_to_print() or unicode.is_default_ignorable(c) }
-
-fn escape(c: Char) -> Text {
-  code = Int(c)
-  if code <= 0xffff { `\u` + code.hex(4).upper_ascii() } else { `\U` + code.hex(8).upper_ascii() }
-}
-
-// Writes a word for a report. A character that a terminal would act on is given by its code.
-pub fn printable(spelling: Str) -> Text {
-  var text = ""
-  for c in spelling.chars {
-    if c.is_unsafe_to_print() { text.add(escape(c)) } else { text.push_char(c) }
-  }
-
-  text
-}
 
 // Writes a letter so that it can be seen, and reads back as the same letter.
 pub fn written(letter: Str) -> Text {

@@ -2,7 +2,7 @@
 part proofs/word_list
 
 import ./collator { Collator, Word }
-import ./notation
+import ./line_breaks { is_line_break }
 import ./word_order { sorts_before }
 
 // Any line break ends a headword's line, but only LF or CR ends a gloss. A spreadsheet may write
@@ -10,7 +10,7 @@ import ./word_order { sorts_before }
 pub fn with_lf_endings(text: Str) -> Text {
   var lines = "", is_in_gloss = false
   for c in text.replace("\r\n", "\n").chars {
-    ends_line = if is_in_gloss { c is '\n' | '\r' } else { notation.is_line_break(c) }
+    ends_line = if is_in_gloss { c is '\n' | '\r' } else { is_line_break(c) }
     lines.push_char(if ends_line { '\n' } else { c })
     is_in_gloss = not ends_line and (is_in_gloss or c == '\t')
   }

@@ -2,7 +2,8 @@
 import unicode
 import ./alphabet { Alphabet }
 import ./collator { Collator, keys_order_words }
-import ./notation { printable, written }
+import ./escapes { printable }
+import ./notation { written }
 import ./ranks { Decision, Difference, deciding_difference, precedes }
 import ./reading { Reading, contrast, is_reading }
 import ./word_order { puts_first, sorts_before, word_pieces }
