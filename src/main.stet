@@ -10,7 +10,7 @@ import ./move_report
 import ./notation
 import ./proposal { Proposal }
 import ./rule_report
-import ./word_list
+import ./word_list { WordList }
 import ./word_report
 
 // Sorts words by alphabet order rules, such as: &c < č <<< Č
@@ -51,27 +51,31 @@ data Mistake { message: Text }
 
 fn name_of(file: cli.File?) -> Text { file?.text() else "standard input" }
 
-// Returns the file's text, with LF at the end of each line. Rules and lists differ in what ends
-// one.
-fn read_text(file: cli.File?, with_lf_endings: fn(Str) -> Text) -> Text {
+// Returns the file's text, without a byte-order mark. Rules and lists differ in what ends a line,
+// so `last_line_number` says which line a bad byte is on.
+fn read_text(file: cli.File?, last_line_number: fn(Str) -> Int) -> Text {
   bytes = io.reader_or_stdin(file?.path()).read_all()
-  if bytes.utf8() is some(text) { return with_lf_endings(text.trim_prefix("\u{feff}")) }
+  if bytes.utf8() is some(text) { return text.trim_prefix("\u{feff}") }
   bad_byte = bytes.find_invalid_utf8() else panic("some byte isn't UTF-8")
-  line = with_lf_endings(bytes[..bad_byte].utf8_lossy()).count("\n") + 1
+  line = last_line_number(bytes[..bad_byte].utf8_lossy())
   fail Mistake { message: "{name_of(file)}:{line}: this line isn't UTF-8" }
 }
 
-fn read_rules(file: cli.File) -> Text { read_text(file, notation.with_lf_endings) }
+fn read_rules(file: cli.File) -> Text {
+  notation.with_lf_endings(read_text(file, notation.last_line_number))
+}
 
-// Warns if a gloss looks cut.
-fn read_list(file: cli.File?) -> Text {
-  text = read_text(file, word_list.with_lf_endings)
-  if word_list.first_cut_line(text) is some(line) {
+// Reads a list, warns if a gloss looks cut, and returns the report on it. The list borrows the
+// file's text, so it can't be returned itself.
+fn report_on_list(file: cli.File?, report: fn(WordList) -> Text) -> Text {
+  text = read_text(file, word_list.last_line_number)
+  list = WordList(text)
+  if list.first_cut_line is some(line) {
     problem = "this gloss may have been cut, since a quoted column isn't closed"
     io.print_error("alphabet: warning: {name_of(file)}:{line}: {problem}")
   }
 
-  text
+  report(list)
 }
 
 // Passes on a mistake in a file's rules, with the file's name.
@@ -112,14 +116,14 @@ fn warn_of_undefined(rules: cli.File, collator: Collator, spellings: [Str]) {
   )
 }
 
-fn sort_list(base: Alphabet, rules: cli.File, list: cli.File?) -> Text {
+fn sort_list(base: Alphabet, rules: cli.File, words: cli.File?) -> Text {
   collator = Collator(apply_file(base, rules))
-  text = read_list(list)
-  lines = word_list.entry_lines(text)
-  warn_of_undefined(rules, collator, word_list.headwords(lines))
-  var output = ""
-  for line in word_list.sort(collator, lines) { output.add("{line}\n") }
-  output
+  report_on_list(words, list => {
+    warn_of_undefined(rules, collator, list.headwords())
+    var output = ""
+    for line in list.sorted(collator) { output.add("{line}\n") }
+    output
+  })
 }
 
 fn explain_file(base: Alphabet, file: cli.File) -> Text {
@@ -138,17 +142,17 @@ fn compare_files(
   base: Alphabet,
   old_rules: cli.File,
   new_rules: cli.File,
-  list: cli.File?,
+  words: cli.File?,
   lists_shifts: Bool,
 ) -> Text {
   was = Proposal(apply_file(base, old_rules))
   now = Proposal(apply_file(base, new_rules))
-  text = read_list(list)
-  lines = word_list.entry_lines(text)
-  spellings = word_list.headwords(lines)
-  warn_of_undefined(old_rules, was.collator, spellings)
-  warn_of_undefined(new_rules, now.collator, spellings)
-  move_report.describe_moves(was, now, spellings, lists_shifts)
+  report_on_list(words, list => {
+    spellings = list.headwords()
+    warn_of_undefined(old_rules, was.collator, spellings)
+    warn_of_undefined(new_rules, now.collator, spellings)
+    move_report.describe_moves(was, now, spellings, lists_shifts)
+  })
 }
 
 fn consolidate_files(base: Alphabet, files: [cli.File]) -> Text {

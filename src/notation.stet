@@ -139,6 +139,9 @@ pub fn with_lf_endings(text: Str) -> Text {
   unicode.split_where(text.replace("\r\n", "\n"), is_line_break).join("\n")
 }
 
+// Returns the number of the line that the text of some rules ends on.
+pub fn last_line_number(text: Str) -> Int { with_lf_endings(text).count("\n") + 1 }
+
 fn read_before(edit input: Scanner) -> Level? {
   if not skip_blanks(edit input) or input.peek() != '[' { return none }
   if input.eat("[before 1]") { return :letter }

@@ -1,27 +1,49 @@
-// A word list has an entry on each line: a headword, and perhaps a tab and a gloss.
+// Reads and sorts a word list. It has an entry on each line: a headword, and perhaps a tab and a
+// gloss.
 part proofs/word_list
 
+import unicode
 import ./collator { Collator, Word }
 import ./line_breaks { is_line_break }
 import ./word_order { sorts_before }
 
+pub type WordList {
+  pub readonly lines: List<Str>,      // those that aren't blank, without their line endings
+  pub readonly first_cut_line: Int?,  // the number of the first whose gloss may have been cut
+}
+
+// The text may have any kind of line ending.
+pub fn WordList.new(text: Str) -> WordList {
+  // A file's byte-order mark is gone by now, but a list may have been given one twice.
+  all_lines = split_lines(text.trim_prefix("\u{feff}"))
+  WordList {
+    lines: all_lines.filter(line => not line.is_blank()),
+    first_cut_line: all_lines.find_where(may_be_cut).map(at => at + 1),
+  }
+}
+
+// Returns the number of the line that a list's text ends on.
+pub fn last_line_number(text: Str) -> Int { split_lines(text).size }
+
 // Any line break ends a headword's line, but only LF or CR ends a gloss. A spreadsheet may write
-// one of the others for a break inside a cell.
-pub fn with_lf_endings(text: Str) -> Text {
-  var lines = "", is_in_gloss = false
-  for c in text.replace("\r\n", "\n").chars {
+// one of the others for a break inside a cell. What follows the last break is a line, even if it's
+// empty.
+fn split_lines(text: Str) -> List<Str> {
+  var lines = List<Str>(), start = 0, is_in_gloss = false
+  for (at, c) in unicode.char_indices(text) {
+    if at < start { continue }  // This is the LF of a CR LF.
     ends_line = if is_in_gloss { c is '\n' | '\r' } else { is_line_break(c) }
-    lines.push_char(if ends_line { '\n' } else { c })
+    if ends_line {
+      lines.push(text[start..at])
+      start = at + if text[at..].starts_with("\r\n") { 2 } else { c.utf8_size() }
+    }
+
     is_in_gloss = not ends_line and (is_in_gloss or c == '\t')
   }
 
+  lines.push(text[start..])
   lines
 }
-
-pub fn entry_lines(text: Str) -> List<Str> { text.lines().filter(line => not line.is_blank()) }
-
-// Returns the number of the first line whose gloss may have been cut, counting blank lines too.
-pub fn first_cut_line(text: Str) -> Int? { text.lines().find_where(may_be_cut).map(at => at + 1) }
 
 // A spreadsheet puts a cell that holds a newline in quotes, and doubles any quotes inside it.
 fn may_be_cut(line: Str) -> Bool {
@@ -36,24 +58,22 @@ pub fn headword(line: Str) -> Str {
   line.cut('\t').0
 }
 
-pub fn headwords(lines: [Str]) -> List<Str> {
-  claim result.size == lines.size and every at, line in lines { result[at] == headword(line) }
-  claim if lines.all(line => not line.has('\t')) { result == lines }
+pub fn WordList.headwords(self) -> List<Str> {
+  claim result.size == @lines.size and every at, line in @lines { result[at] == headword(line) }
+  claim if @lines.all(line => not line.has('\t')) { result == @lines }
 
-  lines.map(line => headword(line))
+  @lines.map(line => headword(line))
 }
 
 // Returns the whole lines, in the order of their headwords.
-pub fn sort(collator: Collator, lines: [Str]) -> List<Str> {
-  from lines
+pub fn WordList.sorted(self, collator: Collator) -> List<Str> {
+  from self
 
   // No gloss is lost, changed or given to another headword.
-  claim is_permutation(result, lines)
+  claim is_permutation(result, @lines)
 
   // Each line goes where its headword would in a list with no glosses, even if there's a tie.
-  claim every place, word in collator.sort(headwords(lines)) {
-    result[place] == lines[word.position]
-  }
+  claim every place, word in collator.sort(@headwords()) { result[place] == @lines[word.position] }
 
   // A reader who looks only at the headwords never finds one out of order.
   claim every j in 0..result.size {
@@ -62,8 +82,8 @@ pub fn sort(collator: Collator, lines: [Str]) -> List<Str> {
     }
   }
 
-  spellings = headwords(lines)
+  spellings = @headwords()
   order = collator.sort(spellings)
-  proof each_line_is_taken_once(order, lines)
-  order.map(word => lines[word.position])
+  proof each_line_is_taken_once(order, @lines)
+  order.map(word => @lines[word.position])
 }
