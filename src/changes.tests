@@ -1,4 +1,4 @@
-import ./consolidation { applied, placed_letters }
+import ./helpers { placed_letters, small_with }
 import ./model { Model, Step, small_base }
 
 fn listed_letters(was: Alphabet, now: Alphabet) -> List<Text> {
@@ -16,8 +16,7 @@ test "the changed letters are those that get a rule, are dropped, or just one pr
   new_steps: List<Step>,
 ) {
   (earlier, later) = (Model(old_steps), Model(new_steps))
-  base = Alphabet.parse(small_base)
-  (source, target) = (applied(base, earlier.rules), applied(base, later.rules))
+  (source, target) = (small_with(earlier.rules), small_with(later.rules))
   placed = listed_letters(source, target)
   dropped = earlier.numbers.keys().filter(letter => not later.numbers.has(letter))
   expect Changes(source, target).pieces == Set.of(placed + dropped + skipped_by_one(earlier, later))
@@ -32,9 +31,8 @@ test "a letter that neither proposal places only counts as changed if just one s
   old_steps: FewSteps,
   new_steps: FewSteps,
 ) {
-  base = Alphabet.parse(small_base)
   (earlier, later) = (Model(shared_steps + old_steps), Model(shared_steps + new_steps))
-  changed = Changes(applied(base, earlier.rules), applied(base, later.rules)).pieces
+  changed = Changes(small_with(earlier.rules), small_with(later.rules)).pieces
   placed = Set.of((shared_steps + old_steps + new_steps).map(step => copy step.letter.text))
   expect changed.difference(placed) == Set.of(skipped_by_one(earlier, later)).difference(placed)
 }
@@ -44,8 +42,7 @@ fn expect_only_added_letters(old_steps: [Step], added_steps: [Step]) {
   (earlier, later) = (Model(old_steps), Model(old_steps + added_steps))
   amended = "# Amended.\n" + notation.write_rules(notation.parse_rules(later.rules))
   proposed = placed_letters(later.rules.trim_prefix(earlier.rules))
-  base = Alphabet.parse(small_base)
-  for letter in listed_letters(applied(base, earlier.rules), applied(base, amended)) {
+  for letter in listed_letters(small_with(earlier.rules), small_with(amended)) {
     expect proposed.any(other => other == letter or later.are_tied(letter, other))
   }
 }
@@ -63,9 +60,8 @@ test "so it has when the amendment repeats some of the old rules" (steps: List<(
 }
 
 test "no letter counts as changed when other rules give the same alphabet" (steps: List<Step>) {
-  base = Alphabet.parse(small_base)
-  original = applied(base, Model(steps).rules)
-  rebuilt = applied(base, consolidation.consolidate(base, original))
+  original = small_with(Model(steps).rules)
+  rebuilt = small_with(consolidation.consolidate(Alphabet.parse(small_base), original))
   expect Changes(original, rebuilt).pieces.is_empty()
   expect Changes(rebuilt, original).pieces.is_empty()
 }

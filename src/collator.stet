@@ -4,7 +4,6 @@ part proofs/collator
 import unicode
 import ./alphabet { Alphabet, Entry, Marks }
 import ./distances { gap, has_letter, position, strength }
-import ./notation { Level }
 import ./ranks { Rank, SortKey, comes_before, order_is_consistent }
 import ./word_order {
   code_point, first_letter_size, letters_of, mark_order, sorting_distance, sorts_before,

@@ -1,12 +1,8 @@
-import ./model { Model, Spelling, Step, short_words, small_base, spell }
-import ./notation
-
-fn latin_with(rules: Str) -> Collator {
-  Collator(Alphabet.latin().with_rules(notation.parse_rules(rules)))
-}
+import ./helpers { latin_with, small_with }
+import ./model { Model, Spelling, Step, short_words, spell }
 
 fn sorted(rules: Str, words: Str) -> Text {
-  latin_with(rules).sort(words.split(' ').list()).map(word => word.spelling).join(" ")
+  Collator(latin_with(rules)).sort(words.split(' ').list()).map(word => word.spelling).join(" ")
 }
 
 test "č is its own letter after c, with a capital form" {
@@ -20,7 +16,7 @@ test "a letter anywhere outranks an accent, which outranks case" {
 }
 
 test "the longest defined sequence is matched first" {
-  collator = latin_with("&d < dz < dzs &z < zs < abcd")
+  collator = Collator(latin_with("&d < dz < dzs &z < zs < abcd"))
   expect collator.split("dzsdzdzszs") == ["dzs", "dz", "dzs", "zs"]
   expect collator.split("abcabcd") == ["a", "b", "c", "abcd"]
   expect collator.split("").is_empty()
@@ -28,7 +24,7 @@ test "the longest defined sequence is matched first" {
 }
 
 test "a character that isn't in the alphabet stands alone" {
-  expect latin_with("&h < ch").split("øch😀😀\u{301}ch!")
+  expect Collator(latin_with("&h < ch")).split("øch😀😀\u{301}ch!")
     == ["ø", "ch", "😀", "😀", "\u{301}", "ch", "!"]
 }
 
@@ -67,7 +63,7 @@ test "a word is split with its marks still in it" {
 
 fn expect_models_order(steps: [Step], words: [Text]) {
   expected = Model(steps)
-  collator = Collator(Alphabet.parse(small_base).with_rules(notation.parse_rules(expected.rules)))
+  collator = Collator(small_with(expected.rules))
   expect collator.sort(words.map(word => word[..])).map(word => copy word.spelling)
     == expected.sorted(words)
 }

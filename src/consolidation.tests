@@ -1,17 +1,7 @@
+import ./helpers { applied, latin_with, placed_letters }
 import ./model { Letter, Model, Sign, Step, small_base }
 
-pub fn applied(base: Alphabet, rules: Str) -> Alphabet {
-  base.with_rules(notation.parse_rules(rules))
-}
-
-pub fn placed_letters(rules: Str) -> List<Text> {
-  notation.parse_rules(rules)
-    .filter_map(statement => if statement is :place(rule) { some(copy rule.letter) } else { none })
-}
-
-fn from_latin(rules: Str) -> Text {
-  consolidate(Alphabet.latin(), applied(Alphabet.latin(), rules))
-}
+fn from_latin(rules: Str) -> Text { consolidate(Alphabet.latin(), latin_with(rules)) }
 
 test "scattered rules are joined, in the alphabet's order" {
   expect from_latin("&z < ž &c < č &z < ø &č <<< Č &ž <<< Ž") == "&c < č <<< Č\n&z < ø < ž <<< Ž\n"

@@ -1,16 +1,11 @@
 import unicode
 import ./alphabet { Alphabet }
-import ./model { Model, Step, short_words, small_base }
+import ./helpers { latin_with, small_with }
+import ./model { Model, Step, short_words }
 import ./word_report
 
-fn applied(model: Model) -> Proposal {
-  Proposal(Alphabet.parse(small_base).with_rules(notation.parse_rules(model.rules)))
-}
-
 fn changes_between(old_rules: Str, new_rules: Str) -> Text {
-  alphabets =
-    [old_rules, new_rules].map(rules => Alphabet.latin().with_rules(notation.parse_rules(rules)))
-  describe_changes(Changes(alphabets[0], alphabets[1]))
+  describe_changes(Changes(latin_with(old_rules), latin_with(new_rules)))
     .trim_prefix("Letters that the new rules place differently:")
     .trim()
 }
@@ -68,13 +63,7 @@ test "two alphabets are only the same if their marks are" {
 
 // Every word is listed, as long as some start with a and the rest with b.
 fn report_of_moving_a(spellings: [Str]) -> Text {
-  latin = Alphabet.latin()
-  describe_moves(
-    Proposal(latin),
-    Proposal(latin.with_rules(notation.parse_rules("&z < a"))),
-    spellings,
-    true,
-  )
+  describe_moves(Proposal(Alphabet.latin()), Proposal(latin_with("&z < a")), spellings, true)
 }
 
 test "one very long entry doesn't widen the other rows" {
@@ -133,11 +122,13 @@ test "each word that moves is listed, with the model's places and reasons" (
   lists_shifts: Bool,
 ) {
   (earlier, later) = (Model(old_steps), Model(new_steps))
+  old_proposal = Proposal(small_with(earlier.rules))
+  new_proposal = Proposal(small_with(later.rules))
   words = Set.of(short_words()).keys()
   spellings = words.map(word => word[..])
   (old_order, new_order) = (earlier.sorted(words), later.sorted(words))
   var rows: List<List<Text>> = [["word", "old", "new", "now", "because", "was"]], moved = 0
-  for word in moves.compare(applied(earlier), applied(later), spellings).words {
+  for word in moves.compare(old_proposal, new_proposal, spellings).words {
     was = old_order.find(word.spelling) else panic("it's in the list")
     now = new_order.find(word.spelling) else panic("it's in the list")
     cells: List<Text> = [word.spelling, "{was + 1}", "{now + 1}"]
@@ -155,7 +146,7 @@ test "each word that moves is listed, with the model's places and reasons" (
     }
   }
 
-  report = describe_moves(applied(earlier), applied(later), spellings, lists_shifts)
+  report = describe_moves(old_proposal, new_proposal, spellings, lists_shifts)
   if old_order == new_order {
     expect report.ends_with("\n0 of {words.size} words move.\n")
   } else {

@@ -1,16 +1,10 @@
-import ./model { Model, Spelling, Step, small_base, spell }
-import ./notation
-
-fn applied(base: Alphabet, rules: Str) -> Alphabet { base.with_rules(notation.parse_rules(rules)) }
+import ./helpers { latin_with, small_with }
+import ./model { Model, Spelling, Step, spell }
 
 fn moves(old_rules: Str, new_rules: Str, words: Str) -> List<Text> {
-  latin = Alphabet.latin()
+  (was, now) = (Proposal(latin_with(old_rules)), Proposal(latin_with(new_rules)))
   spellings = words.split(' ').list()
-  placed = compare(
-    Proposal(applied(latin, old_rules)),
-    Proposal(applied(latin, new_rules)),
-    spellings,
-  ).words
+  placed = compare(was, now, spellings).words
   placed.filter_map(word => match word.change {
     :stays => none
     :now_after(at) => some("{word.spelling} after {placed[at].spelling}")
@@ -45,10 +39,9 @@ test "no move is missed or made up" (
 ) {
   (earlier, later) = (Model(shared_steps + old_steps), Model(shared_steps + new_steps))
   words = spell(spellings)
-  base = Alphabet.parse(small_base)
-  (was, now) = (Proposal(applied(base, earlier.rules)), Proposal(applied(base, later.rules)))
-  spelled = words.map(word => word[..])
-  placed = compare(was, now, spelled).words
+  (was, now) = (Proposal(small_with(earlier.rules)), Proposal(small_with(later.rules)))
+  borrowed = words.map(word => word[..])
+  placed = compare(was, now, borrowed).words
   (old_order, new_order) = (earlier.sorted(words), later.sorted(words))
 
   expect placed.map(word => copy word.spelling) == new_order

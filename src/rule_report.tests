@@ -1,3 +1,4 @@
+import ./helpers { latin_with }
 import ./model { Model, Step, small_base }
 
 fn explained(rules: Str) -> Text {
@@ -39,7 +40,7 @@ test "a file with no rules leaves the base alphabet" {
 }
 
 test "the alphabet that's shown can be used as a base" (steps: List<Step>) {
-  alphabet = Alphabet.latin().with_rules(notation.parse_rules(Model(steps).rules))
+  alphabet = latin_with(Model(steps).rules)
   shown = wrapped_chain(alphabet)
   expect shown.lines().size > 1
   expect Alphabet.parse(shown).text() == alphabet.text()

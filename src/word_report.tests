@@ -1,8 +1,8 @@
-import ./model { Letter, Model, Spelling, Step, short_words, shown, small_base, spell }
+import ./helpers { latin_with, small_with }
+import ./model { Letter, Model, Spelling, Step, short_words, shown, spell }
 
 fn why(one: Str, other: Str) -> Text {
-  rules = notation.parse_rules("&e << é <<< É\n&h < ch\n&v = w")
-  explain_order(Alphabet.latin().with_rules(rules), one, other)
+  explain_order(latin_with("&e << é <<< É\n&h < ch\n&v = w"), one, other)
 }
 
 test "a letter difference outranks earlier accents and cases" {
@@ -50,8 +50,7 @@ test "words can tie" {
 }
 
 fn why_with_marks(one: Str, other: Str, more_rules: Str = "") -> Text {
-  rules = notation.parse_rules("[skip '']\n[skip '-']\n{more_rules}")
-  explain_order(Alphabet.latin().with_rules(rules), one, other)
+  explain_order(latin_with("[skip '']\n[skip '-']\n{more_rules}"), one, other)
 }
 
 test "marks are left out of the columns and the count" {
@@ -165,14 +164,14 @@ fn expect_models_verdict(expected: Model, alphabet: Alphabet, a: Str, b: Str) {
 
 test "the verdict is the model's" (steps: List<Step>, a: Spelling, b: Spelling) {
   expected = Model(steps)
-  alphabet = Alphabet.parse(small_base).with_rules(notation.parse_rules(expected.rules))
+  alphabet = small_with(expected.rules)
   expect_models_verdict(expected, alphabet, spell([a])[0], spell([b])[0])
 }
 
 // Neighbors differ least, so accents, case and ties often decide between them.
 test "so it is for all the neighbors in a sorted list" (steps: List<Step>) {
   expected = Model(steps)
-  alphabet = Alphabet.parse(small_base).with_rules(notation.parse_rules(expected.rules))
+  alphabet = small_with(expected.rules)
   words = expected.sorted(short_words())
   for at in 1..words.size {
     expect_models_verdict(expected, alphabet, words[at], words[at - 1])

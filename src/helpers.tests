@@ -1,0 +1,18 @@
+// Shortcuts that several modules' tests share. These call the program's code, so model.tests
+// mustn't use them.
+import ./alphabet { Alphabet }
+import ./model { small_base }
+import ./notation
+
+pub fn applied(base: Alphabet, rules: Str) -> Alphabet {
+  base.with_rules(notation.parse_rules(rules))
+}
+
+pub fn latin_with(rules: Str) -> Alphabet { applied(Alphabet.latin(), rules) }
+
+pub fn small_with(rules: Str) -> Alphabet { applied(Alphabet.parse(small_base), rules) }
+
+pub fn placed_letters(rules: Str) -> List<Text> {
+  notation.parse_rules(rules)
+    .filter_map(statement => if statement is :place(rule) { some(copy rule.letter) } else { none })
+}
