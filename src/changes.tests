@@ -54,7 +54,9 @@ test "an amendment's list has only letters that it places, or their equals" (
   expect_only_added_letters(old_steps, added_steps)
 }
 
-test "so it has when the amendment repeats some of the old rules" (steps: List<(Step, Bool)>) {
+test "an amendment that repeats old rules lists only their letters, or their equals" (
+  steps: List<(Step, Bool)>,
+) {
   repeated = steps.filter(((_, is_repeated)) => is_repeated)
   expect_only_added_letters(steps.map(pair => pair.0), repeated.map(pair => pair.0))
 }

@@ -72,6 +72,6 @@ test "words sort as in the model" (steps: List<Step>, spellings: List<Spelling>)
   expect_models_order(steps, spell(spellings))
 }
 
-test "so do all the words of one or two characters" (steps: List<Step>) {
+test "all the words of one or two characters sort as in the model" (steps: List<Step>) {
   expect_models_order(steps, short_words())
 }

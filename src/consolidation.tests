@@ -68,7 +68,7 @@ fn expect_same_order(steps: [Step]) {
 
 test "consolidated rules give the model's alphabet" (steps: List<Step>) { expect_same_order(steps) }
 
-test "so they do for every two rules on four letters" {
+test "every two rules on four letters consolidate to the model's alphabet" {
   letters = [Letter.a, Letter.capital_a, Letter.b, Letter.c_caron]
   var steps = List<Step>()
   for anchor in letters {

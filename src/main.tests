@@ -32,6 +32,12 @@ fn refuses(exit_code: u8, message: Str) -> CommandResult {
   CommandResult { exit_code, stderr: "alphabet: {message}\n" }
 }
 
+// `listed` has the characters as the warning shows them. With none, there's no warning.
+fn undefined_warning(rules_file: Str, listed: Str) -> Text {
+  if listed == "" { return "" }
+  "alphabet: warning: not in the alphabet of {rules_file}, so put after all its letters: {listed}\n"
+}
+
 fn as_lines(words: [Text]) -> Text { words.map(word => "{word}\n").join("") }
 
 // A line that has only spaces is blank, and so isn't a word.
@@ -126,11 +132,10 @@ test "how lines end makes no difference to any command" (ends: [LineEnd; 3]) wit
 
 test "sort warns of characters that aren't in the alphabet" with scenarios {
   with_tool(() => {
-    warning = "alphabet: warning: not in the alphabet of now, so put after all its letters:"
     expect run_command("sort now", input: "é\nz\u{8}a\né\n")
-      == CommandResult { stdout: "z\u{8}a\né\né\n", stderr: "{warning} \\u0008 é\n" }
+      == CommandResult { stdout: "z\u{8}a\né\né\n", stderr: undefined_warning("now", "\\u0008 é") }
     expect run_command("sort now", input: "абвгдежзийклмнопрстуфх").stderr
-      == "{warning} а б в г д е ж з и й к л м н о п р с т у and 2 more\n"
+      == undefined_warning("now", "а б в г д е ж з и й к л м н о п р с т у and 2 more")
   })
 }
 
@@ -167,8 +172,7 @@ test "sort prints what the model does" (steps: List<Step>, spellings: List<Spell
     expect (outcome.exit_code, outcome.stdout)
       == (0, as_lines(expected.sorted(without_blanks(words))))
     undefined = expected.undefined(without_blanks(words)).map(shown).join(" ")
-    warning = "alphabet: warning: not in the alphabet of rules, so put after all its letters:"
-    expect outcome.stderr == if undefined == "" { "" } else { "{warning} {undefined}\n" }
+    expect outcome.stderr == undefined_warning("rules", undefined)
   })
 }
 
@@ -210,7 +214,7 @@ test "sort warns only of what's in headwords" with scenarios {
     gloss = each("kafe", "kafé på øya")
     expect run_command("sort sami", input: "kaféa\t{gloss}\nkafz\tx\nkafe\tx\n") == CommandResult {
       stdout: "kafe\tx\nkafz\tx\nkaféa\t{gloss}\n",
-      stderr: "alphabet: warning: not in the alphabet of sami, so put after all its letters: é\n",
+      stderr: undefined_warning("sami", "é"),
     }
   })
 }
@@ -249,8 +253,7 @@ test "a quoted cell that a newline has cut gets a warning" with scenarios {
     write_file("words.txt", "ja\t\"og\"\nvuovdi\tn.\t\"skog\nselger\"\nbeana\thund\n")
     expect run_command("sort sami words.txt") == CommandResult {
       stdout: "beana\thund\nja\t\"og\"\nselger\"\nvuovdi\tn.\t\"skog\n",
-      stderr: cut_warning("words.txt:2")
-        + "alphabet: warning: not in the alphabet of sami, so put after all its letters: \\\"\n",
+      stderr: cut_warning("words.txt:2") + undefined_warning("sami", "\\\""),
     }
   })
 }
@@ -301,10 +304,9 @@ test "sort prints a list with glosses as the model does" (steps: List<Step>, row
     write_file("rules", expected.rules)
     write_file("list", model.list_text(rows))
     undefined = expected.undefined(entries.map(row => row.word())).map(shown).join(" ")
-    warning = "alphabet: warning: not in the alphabet of rules, so put after all its letters:"
     expect run_command("sort --base small rules list") == CommandResult {
       stdout: as_lines(expected.sorted_rows(entries).map(row => row.line())),
-      stderr: if undefined == "" { "" } else { "{warning} {undefined}\n" },
+      stderr: undefined_warning("rules", undefined),
     }
   })
 }
@@ -442,8 +444,7 @@ test "glosses make no difference to why's answer or warning" (steps: List<Step>,
 
 test "why warns of an undefined character, even if it doesn't decide" with scenarios {
   with_tool(() => {
-    expect run_command("why now b\u{30c}a c").stderr
-      == "alphabet: warning: not in the alphabet of now, so put after all its letters: \\u030C\n"
+    expect run_command("why now b\u{30c}a c").stderr == undefined_warning("now", "\\u030C")
   })
 }
 
@@ -521,7 +522,7 @@ test "compare lists placed letters, dropped letters and both kinds of changed ma
         ča      1    4  after ea   e < č    č < e
 
         """,
-      stderr: "alphabet: warning: not in the alphabet of new, so put after all its letters: č\n",
+      stderr: undefined_warning("new", "č"),
     }
   })
 }
@@ -564,7 +565,7 @@ test "compare lists the letter that an added rule moves" with scenarios {
   })
 }
 
-test "so it does when the added rule repeats an earlier one" with scenarios {
+test "compare lists the letters of an added rule that repeats an earlier one" with scenarios {
   with_tool(() => {
     old_rules = "&z < ä <<< Ä < ö <<< Ö\n&z < å <<< Å\n"
     write_file("old", old_rules)
@@ -607,7 +608,7 @@ test "compare names dropped letters and ties, and warns for each proposal" with 
         č       1    3  after va   v < č    č < v
 
         """,
-      stderr: "alphabet: warning: not in the alphabet of new, so put after all its letters: č\n",
+      stderr: undefined_warning("new", "č"),
     }
   })
 }
@@ -715,7 +716,7 @@ test "a mistake in a file is reported with its place" with scenarios {
   })
 }
 
-test "so is a mistake with marks" with scenarios {
+test "a mistake with marks is reported with its place" with scenarios {
   with_tool(() => {
     write_file("rules", "[skip '-']\n&'-' < x\n")
     expect run_command("sort rules", input: "a\n")

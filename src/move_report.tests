@@ -18,7 +18,7 @@ test "the letter that moves is listed, and not the base letter that it passes" {
   expect changes_between("&b < a <<< A", "") == "&9 < a <<< A"
 }
 
-test "nor is a letter listed when both proposals have the same rule for it" {
+test "a letter isn't listed when both proposals have the same rule for it" {
   expect changes_between("&d < đ <<< Đ &d < dž <<< Dž <<< DŽ", "&d < đ <<< Đ &đ < dž <<< Dž <<< DŽ")
     == "&đ < dž <<< Dž <<< DŽ"
   expect changes_between("&c < č <<< Č", "&c < č <<< Č &č < c <<< C") == "&č < c <<< C"

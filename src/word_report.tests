@@ -169,7 +169,7 @@ test "the verdict is the model's" (steps: List<Step>, a: Spelling, b: Spelling) 
 }
 
 // Neighbors differ least, so accents, case and ties often decide between them.
-test "so it is for all the neighbors in a sorted list" (steps: List<Step>) {
+test "the verdict is the model's for all the neighbors in a sorted list" (steps: List<Step>) {
   expected = Model(steps)
   alphabet = small_with(expected.rules)
   words = expected.sorted(short_words())
