@@ -1,7 +1,8 @@
-// These tests run the real main on a simulated machine.
+// These tests run the real main on a simulated machine. So do those in line_endings.tests and
+// quoted_cells.tests, with the helpers here.
 import shlex
 import server/scenarios { CommandResult, run_command, start_command, write_file }
-import ./model { LineEnd, Model, Row, Spelling, Step, shown, small_base, spell }
+import ./model { Model, Row, Spelling, Step, shown, small_base, spell }
 
 const sami_rules = """
   # An order for Northern Sámi.
@@ -15,7 +16,7 @@ const sami_rules = """
 
   """
 
-fn with_tool(scene: fn()) {
+pub fn with_tool(scene: fn()) {
   files = [
     ("now", "&c < č <<< Č\n&a < á <<< Á\n"),
     ("words", "dálvi\nČáhci\ncuoppu\nčáhci\n"),
@@ -26,19 +27,19 @@ fn with_tool(scene: fn()) {
   scenarios.run(main, autostart: false, files: files.map(x => (x.0, x.1.bytes)), scene)
 }
 
-fn prints(stdout: Str) -> CommandResult { CommandResult { stdout } }
+pub fn prints(stdout: Str) -> CommandResult { CommandResult { stdout } }
 
-fn refuses(exit_code: u8, message: Str) -> CommandResult {
+pub fn refuses(exit_code: u8, message: Str) -> CommandResult {
   CommandResult { exit_code, stderr: "alphabet: {message}\n" }
 }
 
 // `listed` has the characters as the warning shows them. With none, there's no warning.
-fn undefined_warning(rules_file: Str, listed: Str) -> Text {
+pub fn undefined_warning(rules_file: Str, listed: Str) -> Text {
   if listed == "" { return "" }
   "alphabet: warning: not in the alphabet of {rules_file}, so put after all its letters: {listed}\n"
 }
 
-fn as_lines(words: [Text]) -> Text { words.map(word => "{word}\n").join("") }
+pub fn as_lines(words: [Text]) -> Text { words.map(word => "{word}\n").join("") }
 
 // A line that has only spaces is blank, and so isn't a word.
 fn without_blanks(words: [Text]) -> List<Text> { words.filter(word => word.replace(" ", "") != "") }
@@ -63,70 +64,6 @@ test "sort keeps repeats and spaces, and drops only blank lines and line endings
   with_tool(() => {
     expect run_command("sort now", input: "\u{feff}b \r\n\r\nc\u{30c}\n  \nb \n a\nb")
       == prints(" a\nb\nb \nb \nc\u{30c}\n")
-  })
-}
-
-test "a list's byte-order mark is dropped even if it's doubled, but not later on" with scenarios {
-  with_tool(() => {
-    expect run_command("sort now", input: "\u{feff}\u{feff}b\n\u{feff}\na\n") == prints("a\nb\n")
-    expect run_command("sort now", input: "\n\u{feff}a\nb\n").stdout == "b\n\u{feff}a\n"
-  })
-}
-
-test "a lone CR ends a line" with scenarios {
-  with_tool(() => {
-    expect run_command("sort now", input: "d\rč\rc\r") == prints("c\nč\nd\n")
-  })
-}
-
-test "a lone CR counts in a mistake's line number" with scenarios {
-  with_tool(() => {
-    write_file("mac", "&c < č\r&ø < x\r")
-    expect run_command("explain mac")
-      == refuses(1, "mac:2: ø isn't in the alphabet yet, so it can't follow &")
-  })
-}
-
-test "in rules, every kind of line break counts in a mistake's line, even after a tab"
-    with scenarios {
-  with_tool(() => {
-    write_file("a", "&c < č\n")
-    write_file("b", "\u{feff}# A note.\u{2028}&č <<< Č\r\n&d < đ\t\u{b}&z < ž\r&ø < x\n")
-    expect run_command("consolidate a b")
-      == refuses(1, "b:5: ø isn't in the alphabet yet, so it can't follow &")
-    write_file("latin1", concat(["&d < đ\t\u{b}&z < ", [0xe1]]))
-    expect run_command("explain latin1") == refuses(1, "latin1:2: this line isn't UTF-8")
-  })
-}
-
-// Runs each command, and meets each kind of mistake, on files whose three lines end in these ways.
-fn outcomes(ends: [LineEnd; 3]) -> List<CommandResult> {
-  (one, two, three) = (ends[0].text, ends[1].text, ends[2].text)
-  write_file("base", "a # first{one}< b{two}< c{three}")
-  write_file("rules", "# Sámi{one}&c < č{two}&c < a{three}")
-  write_file("list", "č{one}a {two}b{three}")
-  write_file("syntax", "&c < č{one}&c{two}<<<< x{three}")
-  write_file("anchor", "&c < č{one}<<< Č{two}&ø < x{three}")
-  write_file("latin1", concat(["č{one}b{two}", [0xe1], three]))
-  commands = [
-    "sort --base base rules list",
-    "explain rules",
-    "why rules a č",
-    "compare now rules list",
-    "consolidate rules",
-    "explain syntax",
-    "explain anchor",
-    "sort rules latin1",
-  ]
-
-  commands.map(command => run_command(command))
-}
-
-test "how lines end makes no difference to any command" (ends: [LineEnd; 3]) with scenarios {
-  with_tool(() => {
-    expected = outcomes([:lf, :lf, :lf])
-    expect expected.map(outcome => outcome.exit_code) == [0, 0, 0, 0, 0, 1, 1, 1]
-    expect outcomes(ends) == expected
   })
 }
 
@@ -233,69 +170,6 @@ test "a tab ends the headword even if the rules name it" with scenarios {
   })
 }
 
-test "a line break in a gloss stays there, unless it's LF or CR" with scenarios {
-  with_tool(() => {
-    list = "vuovdi\tskog\u{b}selger\r\nčáhci\tn.\tvann\u{2028}elv\tx\n"
-      + "nuorra\u{2028}beana\thund\u{85}a\u{c}b\u{2029}\rja\tog\n\t \t\n"
-    expect run_command("sort sami", input: list) == prints(
-      "beana\thund\u{85}a\u{c}b\u{2029}\nčáhci\tn.\tvann\u{2028}elv\tx\nja\tog\nnuorra\n"
-        + "vuovdi\tskog\u{b}selger\n"
-    )
-  })
-}
-
-fn cut_warning(place: Str) -> Text {
-  "alphabet: warning: {place}: this gloss may have been cut, since a quoted column isn't closed\n"
-}
-
-test "a quoted cell that a newline has cut gets a warning" with scenarios {
-  with_tool(() => {
-    write_file("words.txt", "ja\t\"og\"\nvuovdi\tn.\t\"skog\nselger\"\nbeana\thund\n")
-    expect run_command("sort sami words.txt") == CommandResult {
-      stdout: "beana\thund\nja\t\"og\"\nselger\"\nvuovdi\tn.\t\"skog\n",
-      stderr: cut_warning("words.txt:2") + undefined_warning("sami", "\\\""),
-    }
-  })
-}
-
-// A spreadsheet's cell. A bare one may hold quotes after its start, as in 5" spiker.
-type Cell = bare(List<CellPiece>) | quoted(List<CellPiece>) | cut(List<CellPiece>, List<CellPiece>)
-
-table CellPiece | text: Str {
-  word          | "a"
-  quote         | "\""
-  vertical_tab  | "\u{b}"
-}
-
-fn Cell.text(self) -> Text {
-  match self {
-    :bare(pieces) => " " + pieces_text(pieces)
-    :quoted(pieces) => in_quotes(pieces_text(pieces))
-    :cut(first, second) => in_quotes("{pieces_text(first)}\n{pieces_text(second)}")
-  }
-}
-
-fn pieces_text(pieces: [CellPiece]) -> Text { pieces.map(piece => piece.text).join("") }
-
-fn in_quotes(text: Str) -> Text { "\"{text.replace("\"", "\"\"")}\"" }
-
-// A row of no cells is a blank line. The others' headword is a lone quote, which is only a letter.
-test "the first cell that a newline cuts gets the one warning, and no whole cell does" (
-  rows: List<List<Cell>>,
-) with scenarios {
-  lines = rows.map(cells => {
-    if cells.is_empty() { "" } else { "\"\t" + cells.map(cell => cell.text()).join("\t") }
-  })
-
-  first_cut = rows.find_where(cells => cells.any(cell => cell is :cut(_, _)))
-  with_tool(() => {
-    write_file("rules", `&z < \"`)
-    outcome = run_command(each("sort rules", "compare rules rules"), input: as_lines(lines))
-    expect (outcome.exit_code, outcome.stderr)
-      == (0, if first_cut is some(at) { cut_warning("standard input:{at + 1}") } else { "" })
-  })
-}
-
 test "sort prints a list with glosses as the model does" (steps: List<Step>, rows: List<Row>)
     with scenarios {
   expected = Model(steps)
@@ -308,16 +182,6 @@ test "sort prints a list with glosses as the model does" (steps: List<Step>, row
       stdout: as_lines(expected.sorted_rows(entries).map(row => row.line())),
       stderr: undefined_warning("rules", undefined),
     }
-  })
-}
-
-test "a mistake in a list is reported at its own line, whatever the glosses hold" (rows: List<Row>)
-    with scenarios {
-  // The a keeps a row's CR from joining the LF of an empty row after it.
-  list = rows.map(row => "a" + model.list_text([row])).join("")
-  with_tool(() => {
-    expect run_command(each("sort sami", "compare sami sami"), input: concat([list, [0xe1]]))
-      == refuses(1, "standard input:{rows.size + 1}: this line isn't UTF-8")
   })
 }
 
