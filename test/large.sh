@@ -39,10 +39,3 @@ printf '%s\n%sb\n' "$word" "$word" > expected
 "$PROGRAM" sort long words | cmp expected -
 "$PROGRAM" why long "${word}b" "$word" > report
 grep -q '^Letter 100001 decides' report
-
-# Twenty thousand words pass one very long entry. This takes well under a second.
-: > none
-echo '&n < nj' > digraph
-{ seq 0 19999 | sed 's/^/nja/'; echo "nu$word"; } > words
-timeout 20 "$PROGRAM" compare none digraph words > report
-test "$(grep -c ' after nuaa*…  n < nj   j < u$' report)" = 20000

@@ -21,3 +21,10 @@ for filler in b - "$(printf 'e\314\201')"; do
 
   timeout 30 "$PROGRAM" sort new words > sorted 2> err
 done
+
+# Twenty thousand words pass one very long entry. This takes well under a second.
+: > none
+echo '&n < nj' > digraph
+{ seq 0 19999 | sed 's/^/nja/'; printf 'nu%0100000d\n' 0 | tr 0 a; } > words
+timeout 20 "$PROGRAM" compare none digraph words > report
+test "$(grep -c ' after nuaa*…  n < nj   j < u$' report)" = 20000
