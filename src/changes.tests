@@ -11,7 +11,7 @@ fn skipped_by_one(earlier: Model, later: Model) -> List<Text> {
   )
 }
 
-test "the changed letters are those that get a rule, are dropped, or just one proposal skips" (
+test "the changed pieces are those that get a rule, are dropped, or just one proposal skips" (
   old_steps: List<Step>,
   new_steps: List<Step>,
 ) {

@@ -1,4 +1,4 @@
-// Splits words into an alphabet's letters and marks, and sorts them.
+// Splits words into pieces, and sorts them. A piece is a letter, a mark or an undefined character.
 part proofs/collator
 
 import unicode
@@ -6,7 +6,7 @@ import ./alphabet { Alphabet, Entry, Marks }
 import ./distances { gap, has_letter, position, strength }
 import ./ranks { Rank, SortKey, comes_before, order_is_consistent }
 import ./word_order {
-  code_point, first_letter_size, letters_of, mark_order, sorting_distance, sorts_before,
+  code_point, first_piece_size, mark_order, pieces_of, sorting_distance, sorts_before,
   starts_with_letter, without_marks, word_letters, word_pieces,
 }
 
@@ -91,47 +91,45 @@ fn Collator.longest_match(self, text: Str) -> Size? {
   none
 }
 
-spec fn start_of(letters: [Str], index: Int) -> Int { letters[..index].sum(letter => letter.size) }
+spec fn start_of(pieces: [Str], index: Int) -> Int { pieces[..index].sum(piece => piece.size) }
 
-spec fn Collator.is_letter(self, piece: Str) -> Bool {
+spec fn Collator.is_piece(self, piece: Str) -> Bool {
   @ranks.has(piece) or piece.bytes.char_count() == 1
 }
 
-// The text has this letter at `start`, and no longer one that's defined. Nor has it a shorter one,
-// unless this one is defined too. If it isn't defined, it's a single character.
-spec fn Collator.is_first_letter(self, text: Str, start: Int, letter: Str) -> Bool {
+// The text has this piece at `start`, and no longer letter that's defined. Nor has it a shorter
+// one, unless this piece is a defined letter too. If it isn't, it's a single character.
+spec fn Collator.is_first_piece(self, text: Str, start: Int, piece: Str) -> Bool {
   rest = text.slice(start, text.size) else return false
-  rest.starts_with(letter) and @is_letter(letter) and every size in 0..=rest.size {
-    if @matches(rest, size) { size <= letter.size and @matches(rest, letter.size) }
+  rest.starts_with(piece) and @is_piece(piece) and every size in 0..=rest.size {
+    if @matches(rest, size) { size <= piece.size and @matches(rest, piece.size) }
   }
 }
 
-// Splits text that's in NFC into letters. A character that starts no defined letter stands alone,
-// whether it's a mark or is undefined.
+// Splits text that's in NFC into pieces, marks included. A character that starts no defined letter
+// stands alone, whether it's a mark or is undefined.
 pub fn Collator.split(self, text: Str) -> List<Str> {
-  claim result == letters_of(@entries, text)
+  claim result == pieces_of(@entries, text)
   claim start_of(result, result.size) == text.size
-  claim every letter in result { @is_letter(letter) }
-  claim every i in 0..result.size { @is_first_letter(text, start_of(result, i), result[i]) }
+  claim every piece in result { @is_piece(piece) }
+  claim every i in 0..result.size { @is_first_piece(text, start_of(result, i), result[i]) }
 
-  var letters = List<Str>(), rest = text
-  letters.reserve(text.size)
+  var pieces = List<Str>(), rest = text
+  pieces.reserve(text.size)
   while not rest.is_empty() {
-    invariant letters + letters_of(@entries, rest) == letters_of(@entries, text)
-    invariant start_of(letters, letters.size) + rest.size == text.size
+    invariant pieces + pieces_of(@entries, rest) == pieces_of(@entries, text)
+    invariant start_of(pieces, pieces.size) + rest.size == text.size
     invariant rest.bytes == text.bytes[text.size - rest.size..]
-    invariant every i in 0..letters.size {
-      @is_first_letter(text, start_of(letters, i), letters[i])
-    }
+    invariant every i in 0..pieces.size { @is_first_piece(text, start_of(pieces, i), pieces[i]) }
 
     size = @longest_match(rest) else rest.first_chars(1).size
     prove every n in 0..=rest.size { @matches(rest, n) == starts_with_letter(@entries, rest, n) }
-    prove size == first_letter_size(@entries, rest)
-    letters.push(rest[..size])
+    prove size == first_piece_size(@entries, rest)
+    pieces.push(rest[..size])
     rest = rest[size..]
   }
 
-  letters
+  pieces
 }
 
 spec fn Collator.has_rank(self, letter: Str, rank: Rank) -> Bool {
@@ -271,8 +269,8 @@ pub fn Collator.undefined_in(self, spellings: [Str]) -> List<Text> {
   var undefined = Set<Text>()
   for spelling in spellings {
     text = unicode.nfc(spelling)
-    for letter in @split(text) {
-      if not @defines(letter) and not @marks.has(letter) { undefined.add(letter) }
+    for piece in @split(text) {
+      if not @defines(piece) and not @marks.has(piece) { undefined.add(piece) }
     }
   }
 

@@ -1,5 +1,5 @@
 // Finds the words that move between two orders. One word's move shifts all those that it passes, so
-// the words with a changed letter are said to move, and the others to stay.
+// the words with a changed letter or mark are said to move, and the others to stay.
 part proofs/moves
 
 import unicode
@@ -78,7 +78,7 @@ pub fn compare(was: Proposal, now: Proposal, spellings: [Str]) -> Comparison {
   })
 
   changes = Changes(was.alphabet, now.alphabet)
-  is_affected = words.map(word => has_any_letter(was, now, word.spelling, changes.pieces))
+  is_affected = words.map(word => has_changed_piece(was, now, word.spelling, changes.pieces))
   spec old_order = was.collator.sort(spellings)
   spec new_order = now.collator.sort(spellings)
   proof unaffected_words_keep_order(
@@ -104,12 +104,12 @@ fn places_by_position(order: [Word]) -> List<Int> {
   places
 }
 
-fn has_any_letter(was: Proposal, now: Proposal, spelling: Str, letters: Set<Text>) -> Bool {
-  claim result == is_changed(was.alphabet, now.alphabet, letters, spelling)
+fn has_changed_piece(was: Proposal, now: Proposal, spelling: Str, changed: Set<Text>) -> Bool {
+  claim result == is_changed(was.alphabet, now.alphabet, changed, spelling)
 
   text = unicode.nfc(spelling)
-  was.collator.split(text).any(letter => letters.has(letter))
-    or now.collator.split(text).any(letter => letters.has(letter))
+  was.collator.split(text).any(piece => changed.has(piece))
+    or now.collator.split(text).any(piece => changed.has(piece))
 }
 
 spec fn increase_below(places: [Int], limit: Int) -> Bool {
@@ -118,7 +118,7 @@ spec fn increase_below(places: [Int], limit: Int) -> Bool {
   }
 }
 
-// Returns the new places of the words that stay. Those are the words with no changed letter, which
+// Returns the new places of the words that stay. Those are the words with no changed piece, which
 // can't pass each other, and as many others as are still in order with them and with each other.
 fn staying(old_places: [Int], is_affected: [Bool]) -> List<Int> {
   proved require unaffected_are_in_order(old_places, is_affected)

@@ -244,10 +244,10 @@ fn is_invisible(c: Char) -> Bool { c.is_unsafe_to_print() or unicode.is_default_
 pub fn written(letter: Str) -> Text {
   var text = ""
   for c in letter.chars {
-    is_lone_mark = text.is_empty() and unicode.char_width(c) == 0
+    is_lone_accent = text.is_empty() and unicode.char_width(c) == 0
     if c == ' ' and letter == " " {
       text.add("' '")
-    } else if is_invisible(c) or c.is_space() or is_lone_mark {
+    } else if is_invisible(c) or c.is_space() or is_lone_accent {
       text.add(escape(c))
     } else {
       if is_reserved(c) { text.push('\\') }
@@ -259,7 +259,7 @@ pub fn written(letter: Str) -> Text {
 }
 
 // Writes letters or marks with spaces between.
-pub fn written_list(letters: [Text]) -> Text { letters.map(written).join(" ") }
+pub fn written_list(pieces: [Text]) -> Text { pieces.map(written).join(" ") }
 
 // Writes the rule's & and anchor.
 pub fn Rule.reset_text(self) -> Text {

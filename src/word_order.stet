@@ -27,17 +27,17 @@ spec fn longest_start(entries: [Entry], text: Str, limit: Int) -> Int {
 }
 
 // A word starts with the longest defined letter that it can, or else with a single character.
-pub spec fn first_letter_size(entries: [Entry], text: Str) -> Int {
+pub spec fn first_piece_size(entries: [Entry], text: Str) -> Int {
   longest = longest_start(entries, text, text.size)
   if longest > 0 { longest } else { text.first_chars(1).size }
 }
 
-pub spec fn letters_of(entries: [Entry], text: Str) -> [Str] {
+pub spec fn pieces_of(entries: [Entry], text: Str) -> [Str] {
   decreases text.size
 
   if text.is_empty() { return [] }
-  size = first_letter_size(entries, text)
-  [text[..size]] + letters_of(entries, text[size..])
+  size = first_piece_size(entries, text)
+  [text[..size]] + pieces_of(entries, text[size..])
 }
 
 pub spec fn code_point(character: Str) -> Int { utf8_chars(character).first() else 0 }
@@ -99,7 +99,7 @@ pub spec fn decides(entries: [Entry], a: [Str], b: [Str], level: Level, at: Int)
 // A word's letters and marks, however its accents were typed. It's split with its marks still in
 // it.
 pub spec fn word_pieces(entries: [Entry], spelling: Str) -> [Str] {
-  letters_of(entries, unicode.nfc(spelling))
+  pieces_of(entries, unicode.nfc(spelling))
 }
 
 pub spec fn without_marks(marks: Marks, pieces: [Str]) -> [Str] {
@@ -175,6 +175,6 @@ pub spec fn skip_alike_except(one: Marks, other: Marks, changed: Set<Text>) -> B
   every a: Text { changed.has(a) or one.has(a) == other.has(a) }
 }
 
-pub spec fn uses_any(word: [Str], letters: Set<Text>) -> Bool {
-  any letter in word { letters.has(letter) }
+pub spec fn uses_any(word: [Str], pieces: Set<Text>) -> Bool {
+  any piece in word { pieces.has(piece) }
 }

@@ -2,20 +2,18 @@ part of word_order
 
 // Two alphabets split a word alike, unless one finds a letter in it that the other lacks.
 proof fn splits_alike(one: [Entry], other: [Entry], text: Str) {
-  require every letter in letters_of(one, text) {
-    has_letter(one, letter) == has_letter(other, letter)
+  require every piece in pieces_of(one, text) { has_letter(one, piece) == has_letter(other, piece) }
+
+  require every piece in pieces_of(other, text) {
+    has_letter(one, piece) == has_letter(other, piece)
   }
 
-  require every letter in letters_of(other, text) {
-    has_letter(one, letter) == has_letter(other, letter)
-  }
-
-  claim letters_of(one, text) == letters_of(other, text)
+  claim pieces_of(one, text) == pieces_of(other, text)
   decreases text.size
 
   if not text.is_empty() {
-    size = first_letter_size(one, text)
-    prove letters_of(other, text)[0] == text[..first_letter_size(other, text)]
+    size = first_piece_size(one, text)
+    prove pieces_of(other, text)[0] == text[..first_piece_size(other, text)]
     splits_alike(one, other, text[size..])
   }
 }
@@ -36,8 +34,8 @@ proof fn marks_lead_alike(one: Marks, other: Marks, a: [Str], b: [Str]) {
 }
 
 spec fn is_unchanged(one: Alphabet, other: Alphabet, changed: Set<Text>, text: Str) -> Bool {
-  not uses_any(letters_of(one.entries, text), changed)
-    and not uses_any(letters_of(other.entries, text), changed)
+  not uses_any(pieces_of(one.entries, text), changed)
+    and not uses_any(pieces_of(other.entries, text), changed)
 }
 
 proof fn unchanged_pieces_sort_alike(
@@ -73,14 +71,14 @@ pub proof fn unchanged_words_sort_alike(
   claim pieces_go_before(
     one.entries,
     one.marks,
-    letters_of(one.entries, a),
-    letters_of(one.entries, b),
+    pieces_of(one.entries, a),
+    pieces_of(one.entries, b),
   )
     == pieces_go_before(
       other.entries,
       other.marks,
-      letters_of(other.entries, a),
-      letters_of(other.entries, b),
+      pieces_of(other.entries, a),
+      pieces_of(other.entries, b),
     )
 
   splits_alike(one.entries, other.entries, a)
@@ -89,7 +87,7 @@ pub proof fn unchanged_words_sort_alike(
     one,
     other,
     changed,
-    letters_of(one.entries, a),
-    letters_of(one.entries, b),
+    pieces_of(one.entries, a),
+    pieces_of(one.entries, b),
   )
 }
