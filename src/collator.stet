@@ -4,7 +4,7 @@ part proofs/collator
 import unicode
 import ./alphabet { Alphabet, Entry, Marks }
 import ./distances { gap, has_letter, position, strength }
-import ./ranks { Rank, SortKey, comes_before, order_is_consistent }
+import ./ranks { MarkRank, Rank, SortKey, comes_before, order_is_consistent }
 import ./word_order {
   code_point, first_piece_size, mark_order, pieces_of, sorting_distance, sorts_before,
   starts_with_letter, without_marks, word_letters, word_pieces,
@@ -156,16 +156,16 @@ fn first_code(letter: Str) -> u32 {
   u32(Int(c))
 }
 
-fn Collator.mark_rank(self, piece: Str) -> Rank {
-  claim result.letter == mark_order(@marks, piece)
+fn Collator.mark_rank(self, piece: Str) -> MarkRank {
+  claim result == mark_order(@marks, piece)
 
-  Rank { letter: if @marks.has(piece) { 1 + first_code(piece) } else { 0 } }
+  if @marks.has(piece) { 1 + first_code(piece) } else { 0 }
 }
 
-spec fn has_mark_ranks(marks: Marks, pieces: [Str], ranks: [Rank]) -> Bool {
+spec fn has_mark_ranks(marks: Marks, pieces: [Str], ranks: [MarkRank]) -> Bool {
   if marks.is_empty() { return ranks.is_empty() }
   ranks.size == pieces.size
-    and every i in 0..ranks.size { ranks[i].letter == mark_order(marks, pieces[i]) }
+    and every i in 0..ranks.size { ranks[i] == mark_order(marks, pieces[i]) }
 }
 
 pub spec fn Collator.has_key(self, pieces: [Str], key: SortKey) -> Bool {

@@ -99,10 +99,47 @@ fn Difference.puts_first(self, a: [Rank], b: [Rank]) -> Bool {
   @at < b.size and (@at == a.size or a[@at].at_level(@level) < b[@at].at_level(@level))
 }
 
+// Where a piece sorts when marks decide. All letters are alike and lowest.
+pub type MarkRank = u32
+
+// The words' first `count` pieces have the same marks in the same places.
+spec fn marks_agree_up_to(a: [MarkRank], b: [MarkRank], count: Int) -> Bool {
+  0 <= count <= min(a.size, b.size) and every i in 0..count { a[i] == b[i] }
+}
+
+spec fn marks_agree(a: [MarkRank], b: [MarkRank]) -> Bool {
+  a.size == b.size and marks_agree_up_to(a, b, a.size)
+}
+
+// The words' marks agree before `at`, and there `a` ends or has the lower piece.
+pub spec fn marks_are_lower_at(a: [MarkRank], b: [MarkRank], at: Int) -> Bool {
+  marks_agree_up_to(a, b, at) and at < b.size and (at == a.size or a[at] < b[at])
+}
+
+pub spec fn marks_are_lower(a: [MarkRank], b: [MarkRank]) -> Bool {
+  any at in 0..b.size { marks_are_lower_at(a, b, at) }
+}
+
+// Returns the first piece at which the words' marks differ, or one of the words ends.
+fn first_mark_difference(a: [MarkRank], b: [MarkRank]) -> Size? {
+  claim (result is none) == marks_agree(a, b)
+  claim if result is some(at) { marks_are_lower_at(a, b, at) or marks_are_lower_at(b, a, at) }
+
+  shorter = min(a.size, b.size)
+  for at in 0..shorter {
+    if a[at] != b[at] { return at }
+  }
+
+  if a.size == b.size { none } else { shorter }
+}
+
+fn marks_put_first(a: [MarkRank], b: [MarkRank], at: Size) -> Bool {
+  at < b.size and (at == a.size or a[at] < b[at])
+}
+
 // What a word sorts by. `letters` leaves out its marks. `marks` breaks ties, and has a rank for
-// each letter and mark in turn, where all letters are alike and lowest. It's empty if no rule
-// skips.
-pub data SortKey { letters: List<Rank>, marks: List<Rank> }
+// each of its pieces in turn. It's empty if no rule skips.
+pub data SortKey { letters: List<Rank>, marks: List<MarkRank> }
 
 pub spec fn tie(a: [Rank], b: [Rank]) -> Bool {
   agree(a, b, :letter) and agree(a, b, :accent) and agree(a, b, :case)
@@ -112,7 +149,7 @@ pub spec fn SortKey.comes_before(self, other: SortKey) -> Bool {
   opaque
 
   comes_before(@letters, other.letters)
-    or (tie(@letters, other.letters) and is_lower(@marks, other.marks, :letter))
+    or (tie(@letters, other.letters) and marks_are_lower(@marks, other.marks))
 }
 
 // What orders two words. The place where marks decide counts marks as well as letters, from 0.
@@ -125,7 +162,7 @@ pub spec fn SortKey.is_first_by(self, other: SortKey, decision: Decision) -> Boo
       and level != :same
       and (level == :letter or agree(@letters, other.letters, :letter))
       and (level != :case or agree(@letters, other.letters, :accent))
-    :by_marks(at) => tie(@letters, other.letters) and is_lower_at(@marks, other.marks, :letter, at)
+    :by_marks(at) => tie(@letters, other.letters) and marks_are_lower_at(@marks, other.marks, at)
   }
 }
 
@@ -135,7 +172,7 @@ pub fn SortKey.decision(self, other: SortKey) -> Decision? {
   claim if result is some(found) and not other.comes_before(self) { @is_first_by(other, found) }
 
   if deciding_difference(@letters, other.letters) is some(found) { return :by_letters(found) }
-  :by_marks(try first_difference(@marks, other.marks, :letter))
+  :by_marks(try first_mark_difference(@marks, other.marks))
 }
 
 pub fn SortKey.precedes(self, other: SortKey) -> Bool {
@@ -145,7 +182,7 @@ pub fn SortKey.precedes(self, other: SortKey) -> Bool {
 
   match @decision(other) {
     some(:by_letters(difference)) => difference.puts_first(@letters, other.letters)
-    some(:by_marks(at)) => Difference { level: :letter, at }.puts_first(@marks, other.marks)
+    some(:by_marks(at)) => marks_put_first(@marks, other.marks, at)
     none => false
   }
 }
@@ -183,7 +220,7 @@ pub proof fn order_is_consistent(a: SortKey, b: SortKey, c: SortKey) {
   level_is_ordered(a.letters, b.letters, c.letters, :letter)
   level_is_ordered(a.letters, b.letters, c.letters, :accent)
   level_is_ordered(a.letters, b.letters, c.letters, :case)
-  level_is_ordered(a.marks, b.marks, c.marks, :letter)
+  marks_are_ordered(a.marks, b.marks, c.marks)
 }
 
 proof fn level_is_ordered(a: [Rank], b: [Rank], c: [Rank], level: Level) {
@@ -204,4 +241,19 @@ proof fn differ_or_agree(a: [Rank], b: [Rank], level: Level, at: Int) {
   decreases a.size - at
 
   if agree_up_to(a, b, level, at + 1) { differ_or_agree(a, b, level, at + 1) }
+}
+
+proof fn marks_are_ordered(a: [MarkRank], b: [MarkRank], c: [MarkRank]) {
+  claim if marks_are_lower(a, c) { marks_are_lower(a, b) or marks_are_lower(b, c) }
+
+  marks_differ_or_agree(a, b, 0)
+  marks_differ_or_agree(b, c, 0)
+}
+
+proof fn marks_differ_or_agree(a: [MarkRank], b: [MarkRank], at: Int) {
+  require marks_agree_up_to(a, b, at)
+  claim marks_are_lower(a, b) or marks_are_lower(b, a) or marks_agree(a, b)
+  decreases a.size - at
+
+  if marks_agree_up_to(a, b, at + 1) { marks_differ_or_agree(a, b, at + 1) }
 }

@@ -98,14 +98,20 @@ proof fn ranks_order_letters(
   alike_words_order_alike(collator.entries, a, b, a_ranks, b_ranks)
 }
 
-proof fn ranks_order_marks(marks: Marks, a: [Str], b: [Str], a_ranks: [Rank], b_ranks: [Rank]) {
+proof fn ranks_order_marks(
+  marks: Marks,
+  a: [Str],
+  b: [Str],
+  a_ranks: [MarkRank],
+  b_ranks: [MarkRank],
+) {
   require has_mark_ranks(marks, a, a_ranks), has_mark_ranks(marks, b, b_ranks)
   require without_marks(marks, a).size == without_marks(marks, b).size
   claim every at: Int {
-    ranks.is_lower_at(a_ranks, b_ranks, :letter, at) == word_order.marks_lead_at(marks, a, b, at)
+    ranks.marks_are_lower_at(a_ranks, b_ranks, at) == word_order.marks_lead_at(marks, a, b, at)
   }
 
-  claim ranks.is_lower(a_ranks, b_ranks, :letter) == word_order.marks_lead(marks, a, b)
+  claim ranks.marks_are_lower(a_ranks, b_ranks) == word_order.marks_lead(marks, a, b)
 
   // With no marks, the words have as many pieces as letters, so neither ends first.
   if marks.is_empty() {
