@@ -239,10 +239,3 @@ fn group_end(entries: [Entry], at: Int, level: Level) -> Int {
   while end < entries.size and level.outranks(entries[end].level) { end += 1 }
   end
 }
-
-// Writes the alphabet as one chain, which `parse` reads.
-pub fn Alphabet.text(self) -> Text {
-  var text = written(@entries[0].letter)
-  for entry in @entries[1..] { text.add(" {entry.level.sign} {written(entry.letter)}") }
-  text
-}

@@ -1,7 +1,7 @@
-import ./helpers { small_with }
+import ./helpers { chain_text, small_with }
 import ./model { Model, Step }
 
-fn chain_after(rules: Str) -> Text { small_with(rules).text() }
+fn chain_after(rules: Str) -> Text { chain_text(small_with(rules)) }
 
 test "a new letter goes after the anchor and its weaker forms" {
   expect chain_after("&a < á <<< Á") == "a <<< A < á <<< Á < b <<< B < c"
@@ -43,7 +43,7 @@ test "a mark leaves the alphabet, and the other letters differ as they did" {
 
 test "a later rule makes a mark a letter again" {
   alphabet = small_with("[skip a b]\n&c < a [skip b]")
-  expect alphabet.text() == "A < B < c < a"
+  expect chain_text(alphabet) == "A < B < c < a"
   expect alphabet.marks == Map.of_pairs([("b", 2)])
 }
 

@@ -1,4 +1,4 @@
-import ./helpers { latin_with, small_with }
+import ./helpers { chain_text, latin_with, small_with }
 import ./model { Model, Spelling, Step, short_words, spell }
 
 fn sorted(rules: Str, words: Str) -> Text {
@@ -40,7 +40,7 @@ test "two accents on a letter can be typed in either order" {
 
 test "the base alphabet has punctuation, then digits, then each letter and its capital" {
   letters = "abcdefghijklmnopqrstuvwxyz".char_list().map(c => "{c} <<< {"{c}".upper_ascii()}")
-  expect Alphabet.latin().text()
+  expect chain_text(Alphabet.latin())
     == `' ' < \- < \' < \. < 0 < 1 < 2 < 3 < 4 < 5 < 6 < 7 < 8 < 9 < ` + letters.join(" < ")
   expect sorted("", "ab a1 a.b a'b a-c a") == "a a-c a'b a.b a1 ab"
 }

@@ -1,4 +1,4 @@
-import ./helpers { applied, latin_with, placed_letters }
+import ./helpers { applied, chain_text, latin_with, placed_letters }
 import ./model { Letter, Model, Sign, Step, small_base }
 
 fn from_latin(rules: Str) -> Text { consolidate(Alphabet.latin(), latin_with(rules)) }
@@ -59,7 +59,7 @@ fn expect_same_order(steps: [Step]) {
   expected = Model(steps)
   base = Alphabet.parse(small_base)
   text = consolidate(base, applied(base, expected.rules))
-  expect applied(base, text).text() == expected.chain()
+  expect chain_text(applied(base, text)) == expected.chain()
   expect applied(base, text).sorted_marks() == expected.marks.keys().sorted()
   expect consolidate(base, applied(base, text)) == text
   letters = placed_letters(text)

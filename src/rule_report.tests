@@ -1,4 +1,4 @@
-import ./helpers { latin_with }
+import ./helpers { chain_text, latin_with }
 import ./model { Model, Step, small_base }
 
 fn explained(rules: Str) -> Text {
@@ -43,7 +43,7 @@ test "the alphabet that's shown can be used as a base" (steps: List<Step>) {
   alphabet = latin_with(Model(steps).rules)
   shown = wrapped_chain(alphabet)
   expect shown.lines().size > 1
-  expect Alphabet.parse(shown).text() == alphabet.text()
+  expect chain_text(Alphabet.parse(shown)) == chain_text(alphabet)
 }
 
 test "one very long letter doesn't widen the other rules' rows" (steps: List<Step>) {
