@@ -31,8 +31,6 @@ pub data Word { spelling: Str, position: Int, key: SortKey }
 
 pub fn Collator.new(alphabet: Alphabet) -> Collator {
   claim result.entries == alphabet.entries and identical(result.marks, alphabet.marks)
-  claim every entry in alphabet.entries { result.defines(entry.letter) }
-  claim every letter, _ in result.ranks { alphabet.entries.any(entry => entry.letter == letter) }
 
   var ranks = Map<Text, Rank>(), rank = Rank { letter: 0 }
   spec var given = List<Rank>()

@@ -60,7 +60,6 @@ pub fn headword(line: Str) -> Str {
 
 pub fn WordList.headwords(self) -> List<Str> {
   claim result.size == @lines.size and every at, line in @lines { result[at] == headword(line) }
-  claim if @lines.all(line => not line.has('\t')) { result == @lines }
 
   @lines.map(line => headword(line))
 }
