@@ -40,6 +40,10 @@ test "a letter that an amendment leaves alone is listed if it comes to follow a 
   expect changes_between("&y < ä = æ", "&y < ä = æ &ä = ø &z < ä") == "&y < ø = æ\n  &z < ä"
 }
 
+test "a tie that's written the other way round is listed, as README.md warns" {
+  expect changes_between("&z < ä = æ", "&z < æ = ä") == "&æ = ä"
+}
+
 test "an accent that goes before its letter is listed, and the letter isn't" {
   expect changes_between("&s < š <<< Š", "&[before 2]s << š <<< Š") == "&[before 2]s << š <<< Š"
 }
