@@ -247,7 +247,6 @@ proof fn marks_are_ordered(a: [MarkRank], b: [MarkRank], c: [MarkRank]) {
   claim if marks_are_lower(a, c) { marks_are_lower(a, b) or marks_are_lower(b, c) }
 
   marks_differ_or_agree(a, b, 0)
-  marks_differ_or_agree(b, c, 0)
 }
 
 proof fn marks_differ_or_agree(a: [MarkRank], b: [MarkRank], at: Int) {

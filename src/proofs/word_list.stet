@@ -17,7 +17,6 @@ proof fn each_line_is_taken_once(order: [Word], lines: [Str]) {
   pigeonhole_in_range(order, word => word.position, 0, lines.size)
   prove every at: Int { taken.count_of(at) == positions.count_of(at) } by {
     distinct_items_occur_once(taken, at)
-    distinct_items_occur_once(positions, at)
     prove if 0 <= at < lines.size { positions[at] == at }
   }
 
